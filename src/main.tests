@@ -1,0 +1,61 @@
+// These tests run the real main on a simulated network and clock.
+import server/scenarios { checkpoint, send_sigterm, start, write_bytes }
+import ./samples
+
+with scenarios
+
+fn with_relay(route: Str = samples.route_csv, autostart: Bool = true, scene: fn()) {
+  scenarios.run(
+    main,
+    autostart: autostart,
+    settings: ["--voyage", "trip", "--listen", "127.0.0.1:8090"],
+    files: [("trip/route.csv", route)],
+    scene,
+  )
+}
+
+// Sends text on the named connection, which stays open, and returns what arrives within a second.
+fn send(connection: Str, text: Str) -> Text {
+  write_bytes(connection, text, 1s).bytes().utf8_lossy()
+}
+
+test "LOOK says where the ship is" {
+  with_relay(() => {
+    expect send("planner", "LOOK 50999\n") == "POSITION at=0.00500,0.00000 heading=0\n"
+  })
+}
+
+test "a line that can't be obeyed is refused, and ends the connection" {
+  (line, refusal) = each(
+    ("HELLO", "bad_command"),
+    ("", "bad_command"),
+    ("LOOK -1", "bad_time"),
+    ("LOOK 100000", "bad_time"),
+    ("LOOK 99999999999999999999", "bad_time"),
+  )
+  with_relay(() => {
+    reply = write_bytes("planner", "{line}\nLOOK 0\n", 1s)
+    expect reply.bytes().starts_with("ERROR {refusal}: ")
+    expect reply.bytes().utf8_lossy().lines().size == 1 and reply.is_closed()
+  })
+}
+
+test "a bad file is named, and the relay doesn't start" {
+  with_relay(
+    route: "time,latitude,longitude,heading\n2027-06-14T08:00:00Z,95,0,\n",
+    autostart: false,
+    () => {
+      outcome = scenarios.run_command("--voyage trip --listen 127.0.0.1:8090")
+      expect outcome.exit_code == 2 and outcome.stderr.contains("route.csv")
+    },
+  )
+}
+
+test "a shutdown doesn't wait for an idle caller" {
+  with_relay(() => {
+    _ = send("planner", "LOOK 0\n")
+    since = checkpoint()
+    send_sigterm()
+    expect since.exit_codes() == [0] and checkpoint().at - since.at < 1000
+  })
+}

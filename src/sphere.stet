@@ -1,0 +1,84 @@
+// Great circles. The ship follows them over the Earth and satellites follow them across the sky,
+// so neither a pole, the date line nor the zenith is a special case.
+
+pub const earth_radius_m = 6_371_000.0
+
+pub type Latitude = F64 where -90.0 <= it <= 90.0
+pub type Longitude = F64 where -180.0 <= it <= 180.0
+
+// Degrees clockwise, from true north or from the bow.
+pub type Azimuth = F64 where 0.0 <= it <= 360.0
+
+// In degrees. In the sky, the latitude is an elevation and the longitude is an azimuth.
+pub data Point { latitude: F64, longitude: F64 }
+
+type Vector { x: F64, y: F64, z: F64 }
+
+fn Vector.dot(self, other: Vector) -> F64 { @x * other.x + @y * other.y + @z * other.z }
+
+// Returns a * weight_a + b * weight_b.
+fn mix(a: Vector, weight_a: F64, b: Vector, weight_b: F64) -> Vector {
+  Vector {
+    x: a.x * weight_a + b.x * weight_b,
+    y: a.y * weight_a + b.y * weight_b,
+    z: a.z * weight_a + b.z * weight_b,
+  }
+}
+
+// The unit vectors of someone who stands at a point.
+type Frame { up: Vector, north: Vector, east: Vector }
+
+fn Point.frame(self) -> Frame {
+  (latitude, longitude) = (@latitude.to_radians(), @longitude.to_radians())
+  (sin_lat, cos_lat) = (latitude.sin(), latitude.cos())
+  (sin_lon, cos_lon) = (longitude.sin(), longitude.cos())
+  Frame {
+    up: Vector { x: cos_lat * cos_lon, y: cos_lat * sin_lon, z: sin_lat },
+    north: Vector { x: -sin_lat * cos_lon, y: -sin_lat * sin_lon, z: cos_lat },
+    east: Vector { x: -sin_lon, y: cos_lon, z: 0.0 },
+  }
+}
+
+// A great circle, with a place to start and a way to go. Distances along it are in radians.
+pub type Track { start: Vector, forward: Vector }
+
+pub fn Track.point_at(self, distance: F64) -> Point {
+  Vector { x, y, z } = mix(@start, distance.cos(), @forward, distance.sin())
+  Point {
+    latitude: z.atan2((x * x + y * y).sqrt()).to_degrees(),
+    longitude: y.atan2(x).to_degrees(),
+  }
+}
+
+// Returns degrees clockwise from north, from -180 to 180.
+pub fn Track.course_at(self, distance: F64) -> F64 {
+  forward = mix(@start, -distance.sin(), @forward, distance.cos())
+  frame = @point_at(distance).frame()
+  forward.dot(frame.east).atan2(forward.dot(frame.north)).to_degrees()
+}
+
+pub data Arc { track: Track, length: F64 }
+
+// Points that are closer than this, which is 6 mm on the Earth, count as the same.
+const resolution = 1e-9
+
+// Returns the shortest way between two points, or none if they're opposite and every way is as
+// short. Between a point and itself, the length is exactly 0.
+pub fn Arc.between(from: Point, to: Point) -> Arc? {
+  (frame, end) = (from.frame(), to.frame().up)
+  cosine = frame.up.dot(end)
+  sideways = mix(end, 1.0, frame.up, -cosine)
+  sine = sideways.dot(sideways).sqrt()
+  if sine < resolution {
+    if cosine < 0.0 { return none }
+    return Arc { track: Track { start: frame.up, forward: frame.north }, length: 0.0 }
+  }
+
+  forward = mix(end, 1.0 / sine, frame.up, -cosine / sine)
+  Arc { track: Track { start: frame.up, forward }, length: sine.atan2(cosine) }
+}
+
+// Returns how far along the arc something is at `now`, if it travels at a steady pace.
+pub fn Arc.progress(self, from: Moment, until: Moment, now: Moment) -> F64 {
+  @length * (now - from).float_seconds() / (until - from).float_seconds()
+}
