@@ -7,6 +7,9 @@ pub const full_turn = 360 * degree
 // Clockwise, from true north or from the bow.
 pub type Bearing = Int where 0 <= it < full_turn
 
+// A line of sight. Its azimuth is from true north, and its elevation is above the horizontal.
+pub data Direction { azimuth: Bearing, elevation: Int }
+
 pub fn hundredths(degrees: F64) -> Int {
   (degrees * F64(degree)).round().to_int() else panic("an angle is a small number")
 }

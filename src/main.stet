@@ -8,13 +8,14 @@ import ./voyage
 
 // Gives two callers the satellite link that a ship would have along its route.
 data Options is cli.Cli {
-  voyage: cli.File,     // the folder that describes the voyage
-  listen: net.Address,  // where callers connect, over TCP
+  voyage: cli.File,         // the folder that describes the voyage
+  listen: net.Address,      // where callers connect, over TCP
+  max_gap: Duration = 10m,  // a satellite is absent between rows that are further apart than this
 }
 
 fn main() {
   options = cli.read<Options>("fjordlink")
-  planned = voyage.load(options.voyage.path())
+  planned = voyage.load(options.voyage.path(), options.max_gap)
   has_listened = listener.serve(
     options.listen.host,
     options.listen.port,

@@ -9,7 +9,7 @@ fn with_relay(route: Str = samples.route_csv, autostart: Bool = true, scene: fn(
     main,
     autostart: autostart,
     settings: ["--voyage", "trip", "--listen", "127.0.0.1:8090"],
-    files: [("trip/route.csv", route)],
+    files: [("trip/route.csv", route), ("trip/satellites.csv", samples.satellites_csv)],
     scene,
   )
 }
@@ -19,9 +19,13 @@ fn send(connection: Str, text: Str) -> Text {
   write_bytes(connection, text, 1s).bytes().utf8_lossy()
 }
 
-test "LOOK says where the ship is" {
+test "LOOK says where the ship and the satellites are" {
   with_relay(() => {
-    expect send("planner", "LOOK 50999\n") == "POSITION at=0.00500,0.00000 heading=0\n"
+    expect send("planner", "LOOK 5999\n").lines() == [
+      "POSITION at=0.00050,0.00000 heading=0",
+      "SATELLITE east azimuth=90 elevation=20",
+      "SATELLITE south azimuth=180 elevation=40",
+    ]
   })
 }
 

@@ -1,7 +1,8 @@
 // The lines that callers send, and the lines that they get back. README.md describes them.
-import ./angles
-import ./route { Fix }
+import ./angles { Direction, to_degrees }
+import ./route
 import ./sphere { Point }
+import ./voyage { Voyage }
 
 pub const max_line_size = 256
 
@@ -36,6 +37,14 @@ pub fn refusal_line(refusal: Refusal) -> Text { "ERROR {refusal.name}: {refusal.
 
 fn point_text(point: Point) -> Text { "{point.latitude.to_fixed(5)},{point.longitude.to_fixed(5)}" }
 
-pub fn position_line(fix: Fix) -> Text {
-  "POSITION at={point_text(fix.position)} heading={angles.to_degrees(fix.heading)}\n"
+pub fn look_lines(planned: Voyage, at: Ms) -> Text {
+  fix = planned.route.fix_at(at / 1000)
+  var lines = "POSITION at={point_text(fix.position)} heading={to_degrees(fix.heading)}\n"
+  for satellite in planned.sky.satellites_at(at / 1000) {
+    Direction { azimuth, elevation } = satellite.direction
+    lines.add("SATELLITE {satellite.name} azimuth={to_degrees(azimuth)}")
+    lines.add(" elevation={to_degrees(elevation)}\n")
+  }
+
+  lines
 }

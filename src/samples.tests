@@ -5,3 +5,12 @@ pub const route_csv = """
   2027-06-14T08:00:00Z,0,0,
   2027-06-14T08:01:40Z,0.01,0,
   """
+
+// One satellite stands in the east throughout, and a slower one in the south for the first 10 s.
+pub const satellites_csv = """
+  time,satellite,azimuth,elevation,kbps,delay_ms
+  2027-06-14T08:00:00Z,east,90,20,80,100
+  2027-06-14T08:01:40Z,east,90,20,80,100
+  2027-06-14T08:00:00Z,south,180,40,8,300
+  2027-06-14T08:00:10Z,south,180,40,8,300
+  """

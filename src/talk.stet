@@ -23,7 +23,7 @@ fn answer_commands(edit connection: Connection, voyage: Voyage) {
     connection.mark_idle()
     line = connection.read_line(protocol.max_line_size)
     match protocol.parse(line, voyage.route.seconds * 1000) {
-      :look(at) => connection.send(protocol.position_line(voyage.route.fix_at(at / 1000)))
+      :look(at) => connection.send(protocol.look_lines(voyage, at))
     }
   }
 }

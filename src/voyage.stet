@@ -3,14 +3,19 @@ import io
 import server/config
 import ./input { Invalid }
 import ./route { Route }
+import ./sky { Sky }
 
-pub data Voyage { route: Route }
+pub data Voyage { route: Route, sky: Sky }
 
 fn read_file<T: Owned>(file: Path, parse: fn(Str) -> T fails Invalid) -> T {
   text = io.read_text(file) catch e { fail config.exit_error(2, "{e}") }
   parse(text) catch e { fail config.exit_error(2, "{file.display()}: {e.reason}") }
 }
 
-pub fn load(folder: Path) -> Voyage {
-  Voyage { route: read_file("{folder}/route.csv", route.parse) }
+pub fn load(folder: Path, max_gap: Duration) -> Voyage {
+  planned = read_file("{folder}/route.csv", route.parse)
+  Voyage {
+    sky: read_file("{folder}/satellites.csv", text => sky.parse(text, planned, max_gap)),
+    route: planned,
+  }
 }

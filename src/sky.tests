@@ -1,0 +1,60 @@
+const day_at_sea = """
+  time,latitude,longitude,heading
+  2027-06-14T08:00:00Z,0,0,
+  2027-06-15T08:00:00Z,1,0,
+  """
+
+// Each row is the time of day, and then the rest of a row of the table.
+fn sky_of(rows: [Str], max_gap: Duration = 10m) -> Sky {
+  body = rows.map(row => "2027-06-14T{row}\n").join("")
+  parse("time,satellite,azimuth,elevation,kbps,delay_ms\n{body}", route.parse(day_at_sea), max_gap)
+}
+
+fn Sky.described(self, second: Second) -> Text {
+  @satellites_at(second)
+    .map(each => "{each.name} {each.direction.azimuth} {each.direction.elevation}")
+    .join(", ")
+}
+
+test "a satellite moves steadily between its rows, over north and through the zenith" {
+  sky = sky_of([
+    "08:00:00Z,low,350,0,100,40",
+    "08:01:40Z,low,10,0,100,40",
+    "08:00:00Z,high,90,80,100,40",
+    "08:01:40Z,high,270,80,100,40",
+  ])
+  expect sky.described(25) == "high 9000 8500, low 35500 0"
+  expect sky.described(75) == "high 27000 8500, low 500 0"
+}
+
+test "a satellite is only there from its first row until its last, in whatever order they come" {
+  sky = sky_of(["08:03:00Z,a,90,30,100,40", "08:00:59Z,a,90,30,100,40"])
+  for second in 0..300 {
+    expect sky.satellites_at(second).size == Int(59 <= second < 180)
+  }
+}
+
+test "a row's service lasts until the next row" {
+  sky = sky_of(["07:59:00Z,a,0,30,100,40", "08:00:10Z,a,0,30,7,9", "08:00:20Z,a,0,30,1,1"])
+  expect sky.satellites_at(9).map(each => each.service) == [Service { kbps: 100, delay_ms: 40 }]
+  expect sky.satellites_at(10).map(each => each.service) == [Service { kbps: 7, delay_ms: 9 }]
+}
+
+test "two passes aren't joined across the gap between them" {
+  rows = ["08:00:00Z,a,0,10,100,40", "08:10:00Z,a,0,10,100,40", "08:20:01Z,a,0,10,100,40"]
+  expect sky_of(rows).described(599) == "a 0 1000"
+  expect sky_of(rows).described(600) == ""
+  expect sky_of(rows, max_gap: 1h).described(600) == "a 0 1000"
+}
+
+test "a table that contradicts itself or is out of range is refused" {
+  second_row = each(
+    "08:00:00Z,a,5,10,100,40",
+    "08:01:00Z,a,180,-10,100,40",
+    "08:01:00Z,a,0,91,100,40",
+    "08:01:00Z,a,0,10,0,40",
+    "08:01:00Z,a,0,10,100,0",
+    "08:01:00Z,two words,0,10,100,40",
+  )
+  expect sky_of(["08:00:00Z,a,0,10,100,40", second_row]) fails Invalid { .. }
+}
