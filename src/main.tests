@@ -9,7 +9,11 @@ fn with_relay(route: Str = samples.route_csv, autostart: Bool = true, scene: fn(
     main,
     autostart: autostart,
     settings: ["--voyage", "trip", "--listen", "127.0.0.1:8090"],
-    files: [("trip/route.csv", route), ("trip/satellites.csv", samples.satellites_csv)],
+    files: [
+      ("trip/route.csv", route),
+      ("trip/satellites.csv", samples.satellites_csv),
+      ("trip/terrain.asc", samples.terrain_asc),
+    ],
     scene,
   )
 }

@@ -14,3 +14,15 @@ pub const satellites_csv = """
   2027-06-14T08:00:00Z,south,180,40,8,300
   2027-06-14T08:00:10Z,south,180,40,8,300
   """
+
+// Half a kilometre east of the route, a cliff hides that satellite from 20 s to 30 s. Beside it
+// is a lower one, which comes within a degree of the sight line until 40 s.
+pub const terrain_asc = """
+  ncols 1
+  nrows 2
+  xllcorner 0.005
+  yllcorner 0.00195
+  cellsize 0.001
+  210
+  900
+  """

@@ -12,6 +12,9 @@ pub type Azimuth = F64 where 0.0 <= it <= 360.0
 // In degrees. In the sky, the latitude is an elevation and the longitude is an azimuth.
 pub data Point { latitude: F64, longitude: F64 }
 
+// Returns the same angle, from -180 to 180 degrees.
+pub fn within_half_turn(degrees: F64) -> F64 { (degrees + 180.0).floor_mod(360.0) - 180.0 }
+
 type Vector { x: F64, y: F64, z: F64 }
 
 fn Vector.dot(self, other: Vector) -> F64 { @x * other.x + @y * other.y + @z * other.z }

@@ -1,0 +1,131 @@
+// Terrain heights, read from an Esri ASCII grid whose coordinates are degrees.
+import ./input { Invalid }
+import ./sphere { Point }
+
+const max_height_m = 9000.0  // Nothing on the Earth is higher, so such a grid isn't in metres.
+
+const header_keys: List<Text> = [
+  "ncols", "nrows", "xllcorner", "yllcorner", "xllcenter", "yllcenter", "cellsize", "dx", "dy",
+  "nodata_value",
+]
+
+// Columns are counted from the west, and rows from the south. A cell's size is in degrees.
+pub type Grid {
+  pub readonly south_west: Point,
+  pub readonly cell_width: F64,
+  pub readonly cell_height: F64,
+  pub readonly columns: Size,
+  pub readonly rows: Size,
+  pub readonly peak_m: F64,
+  heights: List<F32>,  // as in the file, which begins with the northern row
+}
+
+pub fn Grid.height_m(self, column: Int, row: Int) -> F64 {
+  F64(@heights[(@rows - 1 - row) * @columns + column])
+}
+
+pub fn Grid.middle_of(self, column: Int, row: Int) -> Point {
+  longitude = @south_west.longitude + (F64(column) + 0.5) * @cell_width
+  Point {
+    latitude: @south_west.latitude + (F64(row) + 0.5) * @cell_height,
+    longitude: sphere.within_half_turn(longitude),
+  }
+}
+
+type Header { values: Map<Text, F64> = Map() }
+
+fn Header.number(self, key: Str) -> F64 {
+  value = @values.get(key) else fail Invalid { reason: "the header has no {key}" }
+  if not value.is_finite() { fail Invalid { reason: "{key} has to be a number" } }
+  value
+}
+
+fn Header.count(self, key: Str) -> Size {
+  value = @number(key)
+  if value.to_int(1, 1 << 30) is some(count) and F64(count) == value { return count }
+  fail Invalid { reason: "{key} has to be a count of cells" }
+}
+
+fn Header.cell_size(self, key: Str) -> F64 {
+  size = @number(if @values.has(key) { key } else { "cellsize" })
+  if size <= 0.0 { fail Invalid { reason: "a cell's size has to be above 0" } }
+  size
+}
+
+// A header gives either the outer corner of the south-western cell, or its middle.
+fn Header.edge(self, axis: Str, cell_size: F64) -> F64 {
+  if @values.has("{axis}llcenter") { return @number("{axis}llcenter") - cell_size / 2.0 }
+  @number("{axis}llcorner")
+}
+
+fn split_header(text: Str) -> (Header, Str) {
+  var header = Header {}, body = text
+  loop {
+    (line, rest) = body.cut('\n')
+    key = (line.words().first() else break).lower_ascii()
+    if not header_keys.has(key) { break }
+    if header.values.has(key) { fail Invalid { reason: "the header has {key} twice" } }
+
+    [_, value] = line.words().list()[..] else fail Invalid { reason: "{key} needs one value" }
+    header.values[key] = parse_number(value)
+    body = rest else ""
+  }
+
+  (header, body)
+}
+
+fn parse_number(word: Str) -> F64 {
+  if word.equals_no_case_ascii("nan") { return F64.nan() }
+  word.to_float() else fail Invalid { reason: "{word} isn't a number" }
+}
+
+// Coastal grids mark the sea as having no data, or give its depth. Either way it's at sea level.
+fn parse_height(word: Str, no_data: F64?) -> F32 {
+  height = parse_number(word)
+  if no_data is some(mark) and (height == mark or (height.is_nan() and mark.is_nan())) {
+    return 0.0
+  }
+
+  if not height <= max_height_m { fail Invalid { reason: "{word} isn't a height in metres" } }
+  if height > 0.0 { F32(height) } else { 0.0 }
+}
+
+// A grid whose cells are centred on a pole or the date line sticks out by part of a cell.
+fn Grid.fits_on_earth(self) -> Bool {
+  Point { latitude: south, longitude: west } = @south_west
+  west.abs() <= 360.0
+    and F64(@columns - 2) * @cell_width <= 360.0
+    and south + @cell_height >= -90.0
+    and south + F64(@rows - 1) * @cell_height <= 90.0
+}
+
+pub fn parse(text: Str) -> Grid fails Invalid {
+  (header, body) = split_header(text)
+  (columns, rows) = (header.count("ncols"), header.count("nrows"))
+  (cell_width, cell_height) = (header.cell_size("dx"), header.cell_size("dy"))
+  south_west = Point {
+    latitude: header.edge("y", cell_height),
+    longitude: header.edge("x", cell_width),
+  }
+
+  no_data: F64? = header.values.get("nodata_value")
+  var heights = List<F32>(), peak_m = 0.0
+  for word in body.words() {
+    height = parse_height(word, no_data)
+    heights.push(height)
+    peak_m = peak_m.max_ignoring_nan(F64(height))
+  }
+
+  if heights.size != columns * rows {
+    fail Invalid {
+      reason: "the header promises {columns * rows} heights, and there are {heights.size}",
+    }
+  }
+
+  grid = Grid { south_west, cell_width, cell_height, columns, rows, peak_m, heights }
+  if not grid.fits_on_earth() {
+    fail Invalid { reason: "the corner and the cell size have to be in degrees" }
+  }
+
+  grid
+}
