@@ -4,6 +4,9 @@
 pub const degree = 100
 pub const full_turn = 360 * degree
 
+// A sight line grazes whatever it passes this closely, which slows the link.
+pub const grazing_margin = 2 * degree
+
 // Clockwise, from true north or from the bow.
 pub type Bearing = Int where 0 <= it < full_turn
 

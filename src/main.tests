@@ -12,6 +12,7 @@ fn with_relay(route: Str = samples.route_csv, autostart: Bool = true, scene: fn(
     files: [
       ("trip/route.csv", route),
       ("trip/satellites.csv", samples.satellites_csv),
+      ("trip/ship.json", samples.ship_json),
       ("trip/terrain.asc", samples.terrain_asc),
     ],
     scene,

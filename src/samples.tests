@@ -3,6 +3,8 @@
 pub const route_csv = """
   time,latitude,longitude,heading
   2027-06-14T08:00:00Z,0,0,
+  2027-06-14T08:01:00Z,0.006,0,270
+  2027-06-14T08:01:10Z,0.007,0,
   2027-06-14T08:01:40Z,0.01,0,
   """
 
@@ -26,3 +28,12 @@ pub const terrain_asc = """
   210
   900
   """
+
+// From 60 s to 70 s the bow points west, which puts the funnel in the way.
+pub const ship_json = `
+  {
+    "antenna_height_m": 20,
+    "min_elevation": 5,
+    "obstructions": [{"name": "funnel", "from": 165, "to": 200, "top": 30}]
+  }
+  `

@@ -4,9 +4,10 @@ import server/config
 import ./grid { Grid }
 import ./input { Invalid }
 import ./route { Route }
+import ./ship { Ship }
 import ./sky { Sky }
 
-pub data Voyage { route: Route, sky: Sky, terrain: Grid }
+pub data Voyage { route: Route, ship: Ship, sky: Sky, terrain: Grid }
 
 fn read_file<T: Owned>(file: Path, parse: fn(Str) -> T fails Invalid) -> T {
   text = io.read_text(file) catch e { fail config.exit_error(2, "{e}") }
@@ -16,6 +17,7 @@ fn read_file<T: Owned>(file: Path, parse: fn(Str) -> T fails Invalid) -> T {
 pub fn load(folder: Path, max_gap: Duration) -> Voyage {
   planned = read_file("{folder}/route.csv", route.parse)
   Voyage {
+    ship: read_file("{folder}/ship.json", ship.parse),
     sky: read_file("{folder}/satellites.csv", text => sky.parse(text, planned, max_gap)),
     terrain: read_file("{folder}/terrain.asc", grid.parse),
     route: planned,
