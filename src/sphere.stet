@@ -45,6 +45,11 @@ fn Point.frame(self) -> Frame {
 // A great circle, with a place to start and a way to go. Distances along it are in radians.
 pub type Track { start: Vector, forward: Vector }
 
+pub fn Point.track_toward(self, azimuth: F64) -> Track {
+  (frame, angle) = (@frame(), azimuth.to_radians())
+  Track { start: frame.up, forward: mix(frame.north, angle.cos(), frame.east, angle.sin()) }
+}
+
 pub fn Track.point_at(self, distance: F64) -> Point {
   Vector { x, y, z } = mix(@start, distance.cos(), @forward, distance.sin())
   Point {
