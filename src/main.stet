@@ -3,6 +3,7 @@ import cli
 import net
 import tasks
 import server/listener
+import ./forecast { Forecast }
 import ./talk
 import ./voyage
 
@@ -15,13 +16,13 @@ data Options is cli.Cli {
 
 fn main() {
   options = cli.read<Options>("fjordlink")
-  planned = voyage.load(options.voyage.path(), options.max_gap)
+  forecast = Forecast(voyage.load(options.voyage.path(), options.max_gap))
   has_listened = listener.serve(
     options.listen.host,
     options.listen.port,
     talk.options,
     port => Console.line("listening on {options.listen.line_with_port(port)}"),
-    connection => talk.handle_connection(edit connection, planned),
+    connection => talk.handle_connection(edit connection, forecast),
     talk.send_goodbye,
   )
   if not has_listened { tasks.quit(1) }

@@ -24,13 +24,18 @@ fn send(connection: Str, text: Str) -> Text {
   write_bytes(connection, text, 1s).bytes().utf8_lossy()
 }
 
-test "LOOK says where the ship and the satellites are" {
+test "LOOK says where the ship and the satellites are, and what hides them" {
   with_relay(() => {
     expect send("planner", "LOOK 5999\n").lines() == [
       "POSITION at=0.00050,0.00000 heading=0",
-      "SATELLITE east azimuth=90 elevation=20",
-      "SATELLITE south azimuth=180 elevation=40",
+      "SATELLITE east azimuth=90 elevation=20 sight=clear",
+      "SATELLITE south azimuth=180 elevation=40 sight=clear",
+      "LINK up kbps=80 delay_ms=100",
     ]
+    expect send("planner", "LOOK 20000\n").ends_with("sight=terrain:0.00245,0.00550\nLINK down\n")
+    expect send("planner", "LOOK 30000\n")
+      .ends_with("sight=grazing\nLINK up kbps=20 delay_ms=100\n")
+    expect send("planner", "LOOK 69999\n").ends_with("sight=ship:funnel\nLINK down\n")
   })
 }
 

@@ -1,8 +1,10 @@
 // The lines that callers send, and the lines that they get back. README.md describes them.
-import ./angles { Direction, to_degrees }
+import ./angles { Bearing, Direction, to_degrees }
+import ./forecast { Forecast }
 import ./route
+import ./ship { Ship }
 import ./sphere { Point }
-import ./voyage { Voyage }
+import ./view { Sight, View }
 
 pub const max_line_size = 256
 
@@ -37,14 +39,22 @@ pub fn refusal_line(refusal: Refusal) -> Text { "ERROR {refusal.name}: {refusal.
 
 fn point_text(point: Point) -> Text { "{point.latitude.to_fixed(5)},{point.longitude.to_fixed(5)}" }
 
-pub fn look_lines(planned: Voyage, at: Ms) -> Text {
-  fix = planned.route.fix_at(at / 1000)
+fn sight_text(sight: Sight, vessel: Ship, heading: Bearing) -> Text {
+  if sight.land is :hidden(by) { return "terrain:{point_text(by)}" }
+  if vessel.blocker(heading, sight.satellite.direction) is some(part) { return "ship:{part.name}" }
+  if sight.is_grazing(vessel, heading) { "grazing" } else { "clear" }
+}
+
+pub fn look_lines(forecast: Forecast, at: Ms) -> Text {
+  View { fix, sights } = view.at(forecast.voyage, at / 1000)
   var lines = "POSITION at={point_text(fix.position)} heading={to_degrees(fix.heading)}\n"
-  for satellite in planned.sky.satellites_at(at / 1000) {
-    Direction { azimuth, elevation } = satellite.direction
-    lines.add("SATELLITE {satellite.name} azimuth={to_degrees(azimuth)}")
-    lines.add(" elevation={to_degrees(elevation)}\n")
+  for sight in sights {
+    Direction { azimuth, elevation } = sight.satellite.direction
+    lines.add("SATELLITE {sight.satellite.name} azimuth={to_degrees(azimuth)}")
+    lines.add(" elevation={to_degrees(elevation)}")
+    lines.add(" sight={sight_text(sight, forecast.voyage.ship, fix.heading)}\n")
   }
 
-  lines
+  service = forecast.services[at / 1000] else return lines + "LINK down\n"
+  lines + "LINK up kbps={service.kbps} delay_ms={service.delay_ms}\n"
 }

@@ -1,5 +1,11 @@
 // A voyage that's small enough to work out by hand. For 100 seconds, the ship sails north from
 // the equator at 0.0001° a second, which is 11 m.
+import ./grid
+import ./route
+import ./ship
+import ./sky
+import ./voyage { Voyage }
+
 pub const route_csv = """
   time,latitude,longitude,heading
   2027-06-14T08:00:00Z,0,0,
@@ -37,3 +43,19 @@ pub const ship_json = `
     "obstructions": [{"name": "funnel", "from": 165, "to": 200, "top": 30}]
   }
   `
+
+// Returns a table of satellites that stand still. Each is a row without its time.
+pub fn fixed_sky(satellites: [Str]) -> Text {
+  rows = satellites.map(row => "2027-06-14T08:00:00Z,{row}\n2027-06-14T08:01:40Z,{row}\n")
+  "time,satellite,azimuth,elevation,kbps,delay_ms\n{rows.join("")}"
+}
+
+pub fn fjord(satellites: Str = satellites_csv, vessel: Str = ship_json) -> Voyage {
+  planned = route.parse(route_csv)
+  Voyage {
+    ship: ship.parse(vessel),
+    sky: sky.parse(satellites, planned, 10m),
+    terrain: grid.parse(terrain_asc),
+    route: planned,
+  }
+}

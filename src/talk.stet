@@ -2,8 +2,8 @@
 import net
 import tasks
 import server/listener { Connection, EndReason }
+import ./forecast { Forecast }
 import ./protocol { Refusal }
-import ./voyage { Voyage }
 
 pub const options: listener.Options = listener.Options {
   idle_timeout: 10m,
@@ -12,18 +12,18 @@ pub const options: listener.Options = listener.Options {
   limits: tasks.Limits { cpu: :per_slice(10s), memory: 8 << 20 },
 }
 
-pub fn handle_connection(edit connection: Connection, voyage: Voyage) {
-  answer_commands(edit connection, voyage) catch Refusal(refusal) {
+pub fn handle_connection(edit connection: Connection, forecast: Forecast) {
+  answer_commands(edit connection, forecast) catch Refusal(refusal) {
     connection.send(protocol.refusal_line(refusal))
   }
 }
 
-fn answer_commands(edit connection: Connection, voyage: Voyage) {
+fn answer_commands(edit connection: Connection, forecast: Forecast) {
   loop {
     connection.mark_idle()
     line = connection.read_line(protocol.max_line_size)
-    match protocol.parse(line, voyage.route.seconds * 1000) {
-      :look(at) => connection.send(protocol.look_lines(voyage, at))
+    match protocol.parse(line, forecast.length_ms()) {
+      :look(at) => connection.send(protocol.look_lines(forecast, at))
     }
   }
 }

@@ -1,0 +1,26 @@
+// The link at every second of the voyage, worked out once before any caller connects.
+import ./sky { Service }
+import ./view
+import ./voyage { Voyage }
+
+// Whether the ship, on its planned heading, can see a satellite during this second.
+pub spec fn has_sight(planned: Voyage, second: Int) -> Bool {
+  0 <= second < planned.route.seconds
+    and view.at(planned, second).is_open(planned.ship, view.at(planned, second).fix.heading)
+}
+
+// `services` has none for each second of an outage.
+pub type Forecast { pub readonly voyage: Voyage, pub readonly services: List<Service?> }
+  claim @services.size == @voyage.route.seconds
+  claim every second, service in @services { (service is not none) == has_sight(@voyage, second) }
+
+pub fn Forecast.new(take planned: Voyage) -> Forecast {
+  var services = List<Service?>()
+  for second in 0..planned.route.seconds {
+    services.push(view.at(planned, second).service(planned.ship))
+  }
+
+  Forecast { voyage: planned, services }
+}
+
+pub fn Forecast.length_ms(self) -> Int { @voyage.route.seconds * 1000 }
