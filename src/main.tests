@@ -39,6 +39,26 @@ test "LOOK says where the ship and the satellites are, and what hides them" {
   })
 }
 
+test "OUTAGES lists each outage with its cause and the headings that clear it" {
+  with_relay(() => {
+    expect send("planner", "OUTAGES\n") == """
+      OUTAGE 1 from=20000 until=30000 utc=2027-06-14T08:00:20.000Z at=0.00200,0.00000 cause=terrain
+      OUTAGE 2 from=60000 until=70000 utc=2027-06-14T08:01:00.000Z at=0.00600,0.00000 cause=ship:funnel steer=286 any_of=0-249,286-359
+      END outages=2 down_ms=20000 voyage_ms=100000
+
+      """
+  })
+}
+
+test "the parts of an unbroken outage share a number" {
+  with_relay(route: samples.route_csv.replace("08:01:00Z,0.006", "08:00:30Z,0.003"), () => {
+    [cliff, funnel, end] = send("planner", "OUTAGES\n").lines()[..] else panic("not three lines")
+    expect cliff.starts_with("OUTAGE 1 from=20000 until=30000 ")
+    expect funnel.starts_with("OUTAGE 1 from=30000 until=70000 ")
+    expect end == "END outages=1 down_ms=50000 voyage_ms=100000"
+  })
+}
+
 test "a line that can't be obeyed is refused, and ends the connection" {
   (line, refusal) = each(
     ("HELLO", "bad_command"),

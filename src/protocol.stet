@@ -1,6 +1,7 @@
 // The lines that callers send, and the lines that they get back. README.md describes them.
-import ./angles { Bearing, Direction, to_degrees }
+import ./angles { Bearing, Direction, degree, to_degrees }
 import ./forecast { Forecast }
+import ./outages { Cause }
 import ./route
 import ./ship { Ship }
 import ./sphere { Point }
@@ -11,7 +12,7 @@ pub const max_line_size = 256
 // Milliseconds since the departure.
 pub type Ms = Int where 0 <= it <= route.max_seconds * 1000
 
-pub type Command = look(at: Ms)
+pub type Command = outages | look(at: Ms)
 
 // Each of these ends the connection.
 pub table Refusal | message: Str {
@@ -30,6 +31,7 @@ fn parse_time(word: [u8], latest: Int) -> Ms fails Refusal {
 // `end` is when the voyage is over.
 pub fn parse(line: [u8], end: Ms) -> Command fails Refusal {
   match line.words().list() {
+    ["OUTAGES"] => :outages
     ["LOOK", at] => :look(parse_time(at, end - 1))
     else => fail :bad_command
   }
@@ -57,4 +59,48 @@ pub fn look_lines(forecast: Forecast, at: Ms) -> Text {
 
   service = forecast.services[at / 1000] else return lines + "LINK down\n"
   lines + "LINK up kbps={service.kbps} delay_ms={service.delay_ms}\n"
+}
+
+fn cause_text(cause: Cause) -> Text {
+  match cause {
+    :no_satellite => "no_satellite"
+    :terrain => "terrain"
+    :ship(part) => "ship:{part}"
+  }
+}
+
+// Writes a list of whole degrees as runs, such as "0-249,286-359".
+fn ranges_text(headings: [Bearing]) -> Text {
+  var runs = List<(Int, Int)>()
+  for heading in headings {
+    degrees = heading / degree
+    if edit runs.last() is some(run) and run.1 + 1 == degrees {
+      run.1 = degrees
+    } else {
+      runs.push((degrees, degrees))
+    }
+  }
+
+  runs.map(((first, last)) => "{first}-{last}").join(",")
+}
+
+// The whole answer to OUTAGES. The parts of one unbroken outage share a number.
+pub fn outage_lines(forecast: Forecast) -> Text {
+  var lines = "", number = 0, previous_end: Int? = none, down_seconds = 0
+  for outage in outages.list(forecast) {
+    if previous_end != outage.from { number += 1 }
+    previous_end = outage.until
+    down_seconds += outage.until - outage.from
+
+    lines.add("OUTAGE {number} from={outage.from * 1000} until={outage.until * 1000}")
+    lines.add(" utc={forecast.voyage.route.time_at(outage.from)}")
+    lines.add(" at={point_text(outage.fix.position)} cause={cause_text(outage.cause)}")
+    if outage.suggestion() is some(heading) {
+      lines.add(" steer={heading / degree} any_of={ranges_text(outage.headings)}")
+    }
+
+    lines.add("\n")
+  }
+
+  lines + "END outages={number} down_ms={down_seconds * 1000} voyage_ms={forecast.length_ms()}\n"
 }

@@ -12,17 +12,23 @@ pub const options: listener.Options = listener.Options {
   limits: tasks.Limits { cpu: :per_slice(10s), memory: 8 << 20 },
 }
 
-pub fn handle_connection(edit connection: Connection, forecast: Forecast) {
-  answer_commands(edit connection, forecast) catch Refusal(refusal) {
+// What all connections read. `outage_lines` is worked out once, since a long voyage's takes
+// seconds.
+pub data Briefing { forecast: Forecast, outage_lines: Text }
+
+pub fn handle_connection(edit connection: Connection, briefing: Briefing) {
+  answer_commands(edit connection, briefing) catch Refusal(refusal) {
     connection.send(protocol.refusal_line(refusal))
   }
 }
 
-fn answer_commands(edit connection: Connection, forecast: Forecast) {
+fn answer_commands(edit connection: Connection, briefing: Briefing) {
+  forecast = briefing.forecast
   loop {
     connection.mark_idle()
     line = connection.read_line(protocol.max_line_size)
     match protocol.parse(line, forecast.length_ms()) {
+      :outages => connection.send(briefing.outage_lines)
       :look(at) => connection.send(protocol.look_lines(forecast, at))
     }
   }

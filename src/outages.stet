@@ -1,0 +1,106 @@
+// Lists the times when the link is down, with the cause and the headings that would bring it back.
+import ./angles { Bearing, degree, full_turn }
+import ./forecast { Forecast, has_sight }
+import ./route { Fix, Second }
+import ./ship { Ship }
+import ./view { View }
+import ./voyage { Voyage }
+
+// Where the land hides some satellites and the ship hides the rest, the ship is the cause, since
+// that's the one that the crew can do something about.
+pub type Cause = no_satellite | terrain | ship(part: Text)
+
+// An outage, or a part of one. A new part begins where the cause changes, or where no one heading
+// would serve for any longer. `fix` is where it begins, and `headings` are whole degrees, in order.
+pub data Outage { from: Second, until: Second, fix: Fix, cause: Cause, headings: List<Bearing> }
+
+// Each of the outage's headings gives sight of a satellite at every second of it.
+pub spec fn Outage.has_good_headings(self, planned: Voyage) -> Bool {
+  every second in @from..@until {
+    every heading in @headings { view.at(planned, second).is_open(planned.ship, heading) }
+  }
+}
+
+fn cause_of(seen: View, vessel: Ship) -> Cause {
+  if seen.sights.is_empty() { return :no_satellite }
+
+  highest = seen.sights
+      .filter(sight => sight.land is not :hidden(_))
+      .max_by(sight => sight.satellite.direction.elevation)
+    else return :terrain
+  part = vessel.blocker(seen.fix.heading, highest.satellite.direction)
+    else panic("in an outage, the ship hides whatever the land doesn't")
+  :ship(part.name)
+}
+
+const every_heading: List<Bearing> = List.filled_by(360, degrees => degrees * degree)
+
+// Returns those of the headings that give sight of a satellite.
+fn clearing(headings: [Bearing], seen: View, vessel: Ship) -> List<Bearing> {
+  claim every heading in result { headings.has(heading) and seen.is_open(vessel, heading) }
+
+  if seen.sights.all(sight => sight.land is :hidden(_)) { return [] }
+  headings.filter(heading => seen.sights.any(sight => sight.is_visible(vessel, heading)))
+}
+
+fn outage_from(forecast: Forecast, from: Second) -> Outage {
+  require from < forecast.services.size and forecast.services[from] is none
+  claim result.from == from and from < result.until <= forecast.services.size
+  claim every second in from..result.until { forecast.services[second] is none }
+  claim result.has_good_headings(forecast.voyage)
+
+  planned = forecast.voyage
+  first = view.at(planned, from)
+  cause = cause_of(first, planned.ship)
+  var headings = clearing(every_heading, first, planned.ship), until = from + 1
+  while until < forecast.services.size and forecast.services[until] is none {
+    seen = view.at(planned, until)
+    if cause_of(seen, planned.ship) != cause { break }
+
+    if headings.is_empty() {
+      if not clearing(every_heading, seen, planned.ship).is_empty() { break }
+    } else {
+      still_clearing = clearing(headings, seen, planned.ship)
+      if still_clearing.is_empty() { break }
+      headings = still_clearing
+    }
+
+    until += 1
+  }
+
+  Outage { from, until, fix: first.fix, cause, headings }
+}
+
+pub fn list(forecast: Forecast) -> List<Outage> {
+  // A second is listed exactly if no satellite can be seen then.
+  claim every second in 0..forecast.voyage.route.seconds {
+    has_sight(forecast.voyage, second)
+      != any outage in result { outage.from <= second < outage.until }
+  }
+
+  claim every outage in result { outage.has_good_headings(forecast.voyage) }
+
+  var outages = List<Outage>(), second = 0
+  while second < forecast.services.size {
+    if forecast.services[second] is none {
+      outage = outage_from(forecast, second)
+      second = outage.until
+      outages.push(outage)
+    } else {
+      second += 1
+    }
+  }
+
+  outages
+}
+
+// Returns the heading that takes the smallest turn from the planned one.
+pub fn Outage.suggestion(self) -> Bearing? {
+  claim (result is none) == @headings.is_empty()
+  claim if result is some(heading) { @headings.has(heading) }
+
+  @headings.min_by(heading => {
+    apart = (heading - @fix.heading).abs()
+    min(apart, full_turn - apart)
+  })
+}
