@@ -2,15 +2,12 @@
 import ./angles { Bearing, Direction, degree, to_degrees }
 import ./forecast { Forecast }
 import ./outages { Cause }
-import ./route
+import ./route { Ms }
 import ./ship { Ship }
 import ./sphere { Point }
 import ./view { Sight, View }
 
 pub const max_line_size = 256
-
-// Milliseconds since the departure.
-pub type Ms = Int where 0 <= it <= route.max_seconds * 1000
 
 pub type Command = outages | look(at: Ms)
 

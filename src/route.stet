@@ -5,10 +5,11 @@ import ./input { Invalid }
 import ./sphere { Arc, Azimuth, Latitude, Longitude, Point }
 
 const max_days = 100  // The forecast has an entry in memory for each second.
-pub const max_seconds = max_days * 24 * 3600
+const max_seconds = max_days * 24 * 3600
 
-// Counted from the departure.
+// Both are counted from the departure.
 pub type Second = Int where 0 <= it <= max_seconds
+pub type Ms = Int where 0 <= it <= max_seconds * 1000
 
 // A heading applies to the leg that starts here. Without one, the ship points along its course.
 data Waypoint is csv.Csv {

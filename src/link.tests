@@ -1,0 +1,48 @@
+import ./samples
+
+// Each packet is the time that it's sent, and its size.
+fn fates(packets: [(Int, Int)], satellites: Str = samples.satellites_csv) -> List<Fate> {
+  forecast = Forecast(samples.fjord(satellites))
+  var link = Link {}
+  packets.map(((sent, size)) => link.carry(forecast, sent, size))
+}
+
+// With its headers, a packet of 72 bytes takes 10 ms to send at the sample's 80 kbps.
+test "a packet takes its turn to be sent, and then the satellite's delay" {
+  expect fates([(0, 72), (0, 72), (15, 72), (1000, 0)])
+    == [:arrives(110), :arrives(120), :arrives(130), :arrives(1103)]
+}
+
+test "a packet takes four times as long to send past a cliff's edge" {
+  expect fates([(30_000, 72)]) == [:arrives(30_140)]
+}
+
+test "a packet is lost if any of its crossing is in an outage or after the voyage" {
+  expect fates([(19_889, 72)]) == [:arrives(19_999)]
+  for sent in [19_890, 20_000, 29_999, 60_000] { expect fates([(sent, 72)]) == [:lost(:outage)] }
+  expect fates([(99_889, 72)]) == [:arrives(99_999)]
+  for sent in [99_890, 100_000] { expect fates([(sent, 72)]) == [:lost(:voyage_over)] }
+}
+
+test "a slow packet can't leap over an outage" {
+  expect fates([(19_000, 72)], samples.fixed_sky(["east,90,20,80,15000"])) == [:lost(:outage)]
+}
+
+test "a packet that's queued when an outage begins is lost" {
+  expect fates([(19_000, 14_972), (19_000, 72)]) == [:lost(:outage), :lost(:outage)]
+}
+
+test "a packet may wait two seconds for the transmitter, and no longer" {
+  expect fates([(0, 19_972), (0, 72), (0, 72), (10, 72)])
+    == [:arrives(2100), :arrives(2110), :lost(:congestion), :arrives(2120)]
+}
+
+test "a fast link sends many packets in a millisecond" {
+  all = fates(List.filled(1000, (0, 972)), samples.fixed_sky(["a,0,50,1000000,20"]))
+  expect all[0] == :arrives(21) and all[999] == :arrives(28)
+}
+
+test "a packet doesn't overtake when the link changes to a nearer satellite" {
+  sky = samples.fixed_sky(["east,90,20,80,100", "far,0,50,8,900"])
+  expect fates([(29_900, 72), (30_000, 72)], sky) == [:arrives(30_900), :arrives(30_900)]
+}
