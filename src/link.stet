@@ -14,6 +14,8 @@ pub type Fate = arrives(at: Ms) | lost(Loss)
 // The transmitter's time is in microseconds, since a fast link sends many packets a millisecond.
 pub type Link { busy_until_us: Size = 0, pub readonly last_arrival: Ms = 0 }
 
+pub fn Link.new() -> Link { Link {} }
+
 // Whether a satellite is in sight at every millisecond from `from` to `to`, including both.
 pub spec fn is_in_sight_throughout(forecast: Forecast, from: Int, to: Int) -> Bool {
   every ms in from..=to { has_sight(forecast.voyage, ms / 1000) }

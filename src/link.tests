@@ -3,7 +3,7 @@ import ./samples
 // Each packet is the time that it's sent, and its size.
 fn fates(packets: [(Int, Int)], satellites: Str = samples.satellites_csv) -> List<Fate> {
   forecast = Forecast(samples.fjord(satellites))
-  var link = Link {}
+  var link = Link()
   packets.map(((sent, size)) => link.carry(forecast, sent, size))
 }
 
