@@ -3,6 +3,7 @@ import cli
 import net
 import tasks
 import server/listener
+import ./exchange { Calls }
 import ./forecast { Forecast }
 import ./protocol
 import ./talk
@@ -19,13 +20,15 @@ fn main() {
   options = cli.read<Options>("fjordlink")
   forecast = Forecast(voyage.load(options.voyage.path(), options.max_gap))
   briefing = talk.Briefing { outage_lines: protocol.outage_lines(forecast), forecast }
-  has_listened = listener.serve(
-    options.listen.host,
-    options.listen.port,
-    talk.options,
-    port => Console.line("listening on {options.listen.line_with_port(port)}"),
-    connection => talk.handle_connection(edit connection, briefing),
-    talk.send_goodbye,
-  )
-  if not has_listened { tasks.quit(1) }
+  with Calls = exchange.new() {
+    has_listened = listener.serve(
+      options.listen.host,
+      options.listen.port,
+      talk.options,
+      port => Console.line("listening on {options.listen.line_with_port(port)}"),
+      connection => talk.handle_connection(edit connection, briefing),
+      talk.send_goodbye,
+    )
+    if not has_listened { tasks.quit(1) }
+  }
 }

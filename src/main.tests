@@ -1,5 +1,6 @@
 // These tests run the real main on a simulated network and clock.
-import server/scenarios { checkpoint, send_sigterm, start, write_bytes }
+import tasks
+import server/scenarios { checkpoint, close, send_sigterm, wait, start, write_bytes }
 import ./samples
 
 with scenarios
@@ -66,6 +67,12 @@ test "a line that can't be obeyed is refused, and ends the connection" {
     ("LOOK -1", "bad_time"),
     ("LOOK 100000", "bad_time"),
     ("LOOK 99999999999999999999", "bad_time"),
+    ("NEXT 100001", "bad_time"),
+    ("JOIN a/b ship", "bad_name"),
+    ("JOIN a boat", "bad_command"),
+    ("SEND 0 100%", "bad_payload"),
+    ("SEND 0 hello", "not_joined"),
+    ("WAIT 0", "not_joined"),
   )
   with_relay(() => {
     reply = write_bytes("planner", "{line}\nLOOK 0\n", 1s)
@@ -91,5 +98,115 @@ test "a shutdown doesn't wait for an idle caller" {
     since = checkpoint()
     send_sigterm()
     expect since.exit_codes() == [0] and checkpoint().at - since.at < 1000
+  })
+}
+
+const ready = "READY voyage_ms=100000\n"
+
+fn receive(connection: Str) -> Text { send(connection, "") }
+
+// Joins a call on the connections "NAME-ship" and "NAME-shore".
+fn join_both(name: Str) {
+  expect send("{name}-ship", "JOIN {name} ship\n") == ""
+  expect send("{name}-shore", "JOIN {name} shore\n") == ready
+  expect receive("{name}-ship") == ready
+}
+
+test "a caller can answer a packet at the moment that it arrives" {
+  with_relay(() => {
+    join_both("a")
+    expect send("a-shore", "NEXT 9000\n") == ""
+    expect send("a-ship", "SEND 1000 hi\nNEXT 9000\n") == "SENT arrives=1103\n"
+    expect receive("a-shore") == "PACKET sent=1000 arrives=1103 hi\n"
+    expect send("a-shore", "SEND 1103 ho\nNEXT 9000\n") == "SENT arrives=1206\n"
+    expect send("a-ship", "NEXT 9000\n") == "PACKET sent=1103 arrives=1206 ho\nTIME 9000\n"
+    expect receive("a-shore") == "TIME 9000\n"
+    expect send("a-shore", "SEND 8999 late\n").starts_with("ERROR time_has_passed: ")
+  })
+}
+
+test "calls that run at once each get exactly their own deliveries, in any order of events" {
+  with_relay(() => {
+    replies = simulate(only: [], () => tasks.map_index(4, i => {
+      (name, side) = (i / 2, ["ship", "shore"][i % 2])
+      sends = [0, 25_000, 35_000, 65_000].map(at => "SEND {at} {i}!\n").join("")
+      script = "JOIN {name} {side}\n{sends}WAIT 100000\nBYE\n"
+      scenarios
+        .write_bytes_until("{i}", script, 1m, reply => reply.is_closed())
+        .bytes()
+        .utf8_lossy()
+    }))
+
+    for i, reply in replies {
+      expect reply == """
+        {ready}SENT arrives=103
+        LOST outage
+        SENT arrives=35112
+        LOST outage
+        PACKET sent=0 arrives=103 {i ^ 1}!
+        PACKET sent=35000 arrives=35112 {i ^ 1}!
+        TIME 100000
+        BYE
+
+        """
+    }
+  })
+}
+
+test "any bytes cross unchanged" (payload: List<u8>) {
+  with_relay(() => {
+    join_both("a")
+    _ = send("a-ship", "SEND 0 {payload.percent_encode()}\nBYE\n")
+    line = send("a-shore", "NEXT 19000\n").trim_suffix("\n").split(' ').list()[3..].join(" ")
+    expect line.bytes.percent_decode() == payload and not line.contains("\n")
+  })
+}
+
+test "of callers that want the same seat at once, one gets it" {
+  with_relay(() => {
+    replies = simulate(only: [], () => tasks.map_index(3, i => send("{i}", "JOIN a ship\n")))
+    expect replies.count(reply => reply.starts_with("ERROR seat_taken: ")) == 2
+    expect send("shore", "JOIN a shore\nJOIN b shore\n")
+      .starts_with("{ready}ERROR already_joined: ")
+  })
+}
+
+test "a caller is told if its partner hangs up or falls silent, and the name can be used again" {
+  hangs_up = each(true, false)
+  with_relay(() => {
+    join_both("a")
+    expect send("a-shore", "WAIT 5000\n") == ""
+    if hangs_up { close("a-ship") } else { wait(10m) }
+    expect receive("a-shore").starts_with("ERROR partner_lost: ")
+
+    expect send("new-ship", "JOIN a ship\n") == ""
+    expect send("new-shore", "JOIN a shore\nSEND 0 hi\n") == "{ready}SENT arrives=103\n"
+  })
+}
+
+test "a caller that nobody joins gives up its seat, when it hangs up or after ten minutes" {
+  hangs_up = each(true, false)
+  with_relay(() => {
+    expect send("early", "JOIN a ship\n") == ""
+    if hangs_up {
+      close("early")
+      wait(1s)
+    } else {
+      wait(10m)
+      expect receive("early").starts_with("ERROR no_partner: ")
+    }
+
+    join_both("a")
+  })
+}
+
+test "a shutdown doesn't wait long for a caller that's waiting for its partner" {
+  with_relay(() => {
+    join_both("a")
+    expect send("a-shore", "WAIT 5000\n") == ""
+    expect send("lonely", "JOIN b ship\n") == ""
+    since = checkpoint()
+    send_sigterm()
+    expect since.exit_codes() == [0] and checkpoint().at - since.at < 2000
   })
 }

@@ -1,22 +1,51 @@
 // The lines that callers send, and the lines that they get back. README.md describes them.
 import ./angles { Bearing, Direction, degree, to_degrees }
+import ./call { CallError, Packet, Payload, Side }
 import ./forecast { Forecast }
+import ./input
+import ./link { Fate }
 import ./outages { Cause }
 import ./route { Ms }
 import ./ship { Ship }
 import ./sphere { Point }
 import ./view { Sight, View }
 
-pub const max_line_size = 256
+// There's room for the largest payload with every byte escaped.
+pub const max_line_size = 3 * link.max_payload_size + 64
 
-pub type Command = outages | look(at: Ms)
+const unescaped = ascii_set_where(c => c is ' '..='~' and c != '%')
+
+pub type Command =
+  | outages
+  | look(at: Ms)
+  | join(name: Text, side: Side)
+  | send(at: Ms, payload: Payload)
+  | next(until: Ms)
+  | wait(until: Ms)
+  | bye
 
 // Each of these ends the connection.
 pub table Refusal | message: Str {
   bad_command     | "that isn't a command"
   bad_time        | "a time is a whole number of milliseconds, within the voyage"
+  bad_name        | "a call's name is letters, digits, dots, dashes or underscores"
+  bad_payload     | "a payload is at most 65507 bytes, and each % in it begins an escape"
   line_too_long   | "the line is too long"
   server_full     | "the relay is full"
+  not_joined      | "join a call first"
+  already_joined  | "a connection joins one call"
+  no_partner      | "nobody took the other side of the call"
+  seat_taken      | "that side of the call is taken"
+  time_has_passed | "your clock is already past that time"
+  jammed          | "both callers are sending, and have too much unread"
+  partner_lost    | "your partner left without BYE, so what it would have sent is unknown"
+}
+
+pub table refusal_for(error: CallError) -> Refusal {
+  :seat_taken      => :seat_taken
+  :time_has_passed => :time_has_passed
+  :jammed          => :jammed
+  :partner_lost    => :partner_lost
 }
 
 fn parse_time(word: [u8], latest: Int) -> Ms fails Refusal {
@@ -25,13 +54,43 @@ fn parse_time(word: [u8], latest: Int) -> Ms fails Refusal {
   Ms.of(number) else fail :bad_time
 }
 
+fn parse_join(name: [u8], side: [u8]) -> Command fails Refusal {
+  text = name.utf8_lossy()
+  if not input.is_name(text) { fail :bad_name }
+  :join(text, Side.from_name(side.utf8_lossy()) else fail :bad_command)
+}
+
+// The payload is all that follows the time and one space.
+fn parse_send(arguments: [u8], end: Ms) -> Command fails Refusal {
+  (at, escaped) = arguments.cut(' ')
+  bytes = (escaped else []).percent_decode() else fail :bad_payload
+  :send(parse_time(at, end), Payload.of(bytes) else fail :bad_payload)
+}
+
 // `end` is when the voyage is over.
 pub fn parse(line: [u8], end: Ms) -> Command fails Refusal {
+  if line.strip_prefix("SEND ") is some(arguments) { return parse_send(arguments, end) }
+
   match line.words().list() {
     ["OUTAGES"] => :outages
     ["LOOK", at] => :look(parse_time(at, end - 1))
+    ["JOIN", name, side] => parse_join(name, side)
+    ["NEXT", until] => :next(parse_time(until, end))
+    ["WAIT", until] => :wait(parse_time(until, end))
+    ["BYE"] => :bye
     else => fail :bad_command
   }
+}
+
+pub fn fate_text(fate: Fate) -> Text {
+  match fate {
+    :arrives(at) => "SENT arrives={at}"
+    :lost(loss) => "LOST {loss.name}"
+  }
+}
+
+pub fn packet_line(packet: Packet) -> Text {
+  "PACKET sent={packet.sent} arrives={packet.arrives} {packet.payload.percent_encode(unescaped)}\n"
 }
 
 pub fn refusal_line(refusal: Refusal) -> Text { "ERROR {refusal.name}: {refusal.message}\n" }
