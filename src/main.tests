@@ -1,18 +1,26 @@
 // These tests run the real main on a simulated network and clock.
 import tasks
-import server/scenarios { checkpoint, close, send_sigterm, wait, start, write_bytes }
+import server/scenarios {
+  checkpoint, close, send_sigterm, wait, start, udp_connect_to, udp_listen_at, write_bytes,
+}
 import ./samples
 
 with scenarios
 
-fn with_relay(route: Str = samples.route_csv, autostart: Bool = true, scene: fn()) {
+fn with_relay(
+  route: Str = samples.route_csv,
+  satellites: Str = samples.satellites_csv,
+  autostart: Bool = true,
+  flags: [Str] = [],
+  scene: fn(),
+) {
   scenarios.run(
     main,
     autostart: autostart,
-    settings: ["--voyage", "trip", "--listen", "127.0.0.1:8090"],
+    settings: ["--voyage", "trip", "--listen", "127.0.0.1:8090"] + flags,
     files: [
       ("trip/route.csv", route),
-      ("trip/satellites.csv", samples.satellites_csv),
+      ("trip/satellites.csv", satellites),
       ("trip/ship.json", samples.ship_json),
       ("trip/terrain.asc", samples.terrain_asc),
     ],
@@ -208,5 +216,87 @@ test "a shutdown doesn't wait long for a caller that's waiting for its partner" 
     since = checkpoint()
     send_sigterm()
     expect since.exit_codes() == [0] and checkpoint().at - since.at < 2000
+  })
+}
+
+// The connections "ship" and "shore" are UDP sockets on either side of the relay.
+fn with_live_relay(from_ms: Str, satellites: Str = samples.satellites_csv, scene: fn()) {
+  flags = [
+    "--live-listen",
+    "127.0.0.1:8091",
+    "--live-shore",
+    "127.0.0.1:9000",
+    "--live-from",
+    from_ms,
+  ]
+  with_relay(satellites: satellites, flags: flags, () => {
+    scenarios.udp_listen_at("shore", 9000)
+    scenarios.udp_connect_to("ship", 8091)
+    scene()
+  })
+}
+
+// Sends a datagram unless it's empty, and returns one that arrives within the time limit.
+fn datagram(socket: Str, text: Str, limit: Duration) -> Text {
+  write_bytes(socket, text, limit).bytes().utf8_lossy()
+}
+
+// The scene's own step takes 50 ms to return a datagram that has arrived.
+test "a live datagram crosses in each direction, after the link's delay" {
+  with_live_relay("0", samples.fixed_sky(["far,0,50,80,3000"]), () => {
+    wait(1h)  // The voyage doesn't begin until the ship sends.
+    for (sender, receiver) in [("ship", "shore"), ("shore", "ship")] {
+      sent_at = checkpoint().at
+      expect datagram(sender, "hi", 1s) == ""
+      expect datagram(receiver, "", 5s) == "hi"
+      expect checkpoint().at - sent_at == 3003 + 50
+    }
+  })
+}
+
+test "live datagrams are lost during an outage, and a call at the same times has the same fates" {
+  with_live_relay("17500", () => {
+    since = checkpoint()
+    heard = List.filled_by(16, i => {
+      wait(Duration.from_ms(since.at + 1000 * i - checkpoint().at))
+      _ = datagram("ship", i.zero_pad(2), 200ms)
+      datagram("shore", "", 200ms)
+    })
+
+    expect heard.filter(text => text != "") == ["00", "01", "02", "13", "14", "15"]
+
+    // Each line of the journal is like "ship at=17500 size=2 SENT arrives=17603".
+    journal =
+      since.output().lines().map(line => line.replace("ship at=", "").replace(" size=2 ", ","))
+    script = journal.map(line => "SEND {line.cut(',').0} xx\n").join("")
+    fates = journal.map(line => "{line.cut(',').1 else ""}\n").join("")
+    join_both("replay")
+    expect journal.size == 16 and send("replay-ship", script) == fates
+  })
+}
+
+test "replies follow the ship's software to a new port, until the voyage is over" {
+  with_live_relay("95000", () => {
+    _ = datagram("ship", "old", 200ms)
+    expect datagram("shore", "", 10ms) == "old"
+    scenarios.udp_connect_to("restarted", 8091)
+    _ = datagram("restarted", "new", 200ms)
+    expect datagram("shore", "welcome", 10ms) == "new"
+    expect datagram("restarted", "", 200ms) == "welcome"
+
+    wait(5s)
+    since = checkpoint()
+    _ = datagram("restarted", "late", 200ms)
+    expect datagram("shore", "", 1s) == ""
+    expect since.output() == "ship at=100000 size=4 LOST voyage_over\n"
+    send_sigterm()
+    expect since.exit_codes() == [0]
+  })
+}
+
+test "live options that make no sense are refused" {
+  flags = each("--live-listen 127.0.0.1:8091", "--live-shore 127.0.0.1:9000", "--live-from 100000")
+  with_relay(autostart: false, () => {
+    expect scenarios.run_command("--voyage trip --listen 127.0.0.1:8090 {flags}").exit_code == 2
   })
 }
