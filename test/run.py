@@ -1,0 +1,126 @@
+#!/usr/bin/env python3
+"""Tries the built relay on real sockets, with the example voyage and the largest inputs."""
+import contextlib, os, pathlib, socket, subprocess, threading, time
+
+PORT = int(os.environ["PORT"])
+EXAMPLE = pathlib.Path(__file__).resolve().parent.parent / "example" / "fjord"
+LARGEST = 65507
+
+
+@contextlib.contextmanager
+def relay(voyage, *flags):
+    command = [os.environ["PROGRAM"], "--voyage", voyage, "--listen", f"127.0.0.1:{PORT}", *flags]
+    process = subprocess.Popen(command, stdout=subprocess.PIPE, text=True)
+    try:
+        assert process.stdout.readline().startswith("listening on")
+        yield process
+        process.terminate()
+        assert process.wait(20) == 0
+    finally:
+        process.kill()
+
+
+def play(*scripts):
+    """Sends each script on its own connection, all at once, and returns the lines that each gets."""
+    answers = [None] * len(scripts)
+
+    def write(connection, script):
+        with contextlib.suppress(OSError):  # The relay may refuse a script part of the way through.
+            connection.sendall(script.encode())
+            connection.shutdown(socket.SHUT_WR)
+
+    def call(i):
+        with socket.create_connection(("127.0.0.1", PORT), timeout=60) as connection:
+            threading.Thread(target=write, args=(connection, scripts[i]), daemon=True).start()
+            answers[i] = connection.makefile().read().splitlines()
+
+    callers = [threading.Thread(target=call, args=(i,)) for i in range(len(scripts))]
+    for caller in callers:
+        caller.start()
+    for caller in callers:
+        caller.join()
+    return answers
+
+
+def fields(line):
+    return dict(word.split("=") for word in line.split() if "=" in word)
+
+
+def full_relay_on_the_example():
+    with relay(EXAMPLE):
+        sends = "".join(f"SEND {at} ping {at}\n" for at in range(0, 3_600_000, 997))
+        scripts = [
+            f"JOIN {name} {side}\n{sends}WAIT 3600000\nOUTAGES\nBYE\n"
+            for name in range(32)
+            for side in ("ship", "shore")
+        ]
+        answers = play(*scripts)
+
+    assert all(answer == answers[0] for answer in answers)
+    outages = [fields(line) for line in answers[0] if line.startswith("OUTAGE")]
+    packets = [fields(line) for line in answers[0] if line.startswith("PACKET")]
+    assert {o["cause"] for o in outages} == {"ship:funnel", "ship:mast", "terrain", "no_satellite"}
+    assert len(packets) == sum(line.startswith("SENT") for line in answers[0]) > 2000
+    for outage in outages:
+        start, end = int(outage["from"]), int(outage["until"])
+        assert all(int(p["arrives"]) < start or int(p["sent"]) >= end for p in packets)
+
+
+def longest_voyage_and_largest_packets():
+    voyage = pathlib.Path("long")
+    voyage.mkdir()
+    first, last = "2027-01-01T00:00:00Z", "2027-04-11T00:00:00Z"
+    (voyage / "route.csv").write_text(
+        f"time,latitude,longitude,heading\n{first},60,0,\n{last},70,0,\n"
+    )
+    (voyage / "satellites.csv").write_text(
+        "time,satellite,azimuth,elevation,kbps,delay_ms\n"
+        f"{first},a,90,60,1000000,1\n{last},a,90,60,1000000,1\n"
+    )
+    for name in ("ship.json", "terrain.asc"):
+        (voyage / name).write_bytes((EXAMPLE / name).read_bytes())
+
+    # That's 26 MB, which is more than an inbox holds.
+    payload = "x" * LARGEST
+    flood = "".join(f"SEND {at} {payload}\n" for at in range(400))
+    escaped = "%00" * LARGEST
+    with relay(voyage, "--max-gap", "2400h"):
+        _, shore = play(
+            f"JOIN a ship\n{flood}SEND 8639999990 {escaped}\nBYE\n",
+            "JOIN a shore\nWAIT 8640000000\nBYE\n",
+        )
+        assert shore[1:-3] == [f"PACKET sent={at} arrives={at + 2} {payload}" for at in range(400)]
+        assert shore[-3] == f"PACKET sent=8639999990 arrives=8639999992 {escaped}"
+
+        ship, shore = play(f"JOIN b ship\n{flood}", f"JOIN b shore\n{flood}")
+        assert ship == shore and ship[-1].startswith("ERROR jammed")
+
+        too_large, too_long = play(f"SEND 0 x{payload}\n", f"SEND 0 {payload * 4}\n")
+        assert too_large[0].startswith("ERROR bad_payload")
+        assert too_long[0].startswith("ERROR line_too_long")
+
+
+def live_datagrams():
+    flags = ["--live-listen", f"127.0.0.1:{PORT + 1}", "--live-shore", f"127.0.0.1:{PORT + 2}"]
+    ship, shore = (socket.socket(type=socket.SOCK_DGRAM) for _ in range(2))
+    with ship, shore, relay(EXAMPLE, *flags, "--live-from", "300000") as process:
+        ship.connect(("127.0.0.1", PORT + 1))
+        ship.send(b"The shore isn't listening yet, and the relay has to outlast that.")
+        assert process.stdout.readline().startswith("ship at=3000")
+        time.sleep(2)
+
+        shore.bind(("127.0.0.1", PORT + 2))
+        ship.settimeout(20)
+        shore.settimeout(20)
+        for payload, least_seconds in ((b"", 0.08), (os.urandom(LARGEST), 1.56)):
+            start = time.monotonic()
+            ship.send(payload)
+            received, sender = shore.recvfrom(1 << 16)
+            shore.sendto(received, sender)
+            assert ship.recv(1 << 16) == payload
+            assert time.monotonic() - start >= least_seconds
+
+
+full_relay_on_the_example()
+longest_voyage_and_largest_packets()
+live_datagrams()
