@@ -1,4 +1,5 @@
 // The link at every second of the voyage, worked out once before any caller connects.
+import parallel
 import ./sky { Service }
 import ./view
 import ./voyage { Voyage }
@@ -15,11 +16,10 @@ pub type Forecast { pub readonly voyage: Voyage, pub readonly services: List<Ser
   claim every second, service in @services { (service is not none) == has_sight(@voyage, second) }
 
 pub fn Forecast.new(take planned: Voyage) -> Forecast {
-  var services = List<Service?>()
-  for second in 0..planned.route.seconds {
-    services.push(view.at(planned, second).service(planned.ship))
-  }
-
+  services = parallel.filled_by(
+    planned.route.seconds,
+    second => view.at(planned, second).service(planned.ship),
+  )
   Forecast { voyage: planned, services }
 }
 
