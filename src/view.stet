@@ -14,6 +14,22 @@ pub data Sight { satellite: Satellite, land: Cover }
 pub data View { fix: Fix, sights: List<Sight> }
 
 pub fn at(planned: Voyage, second: Second) -> View {
+  // No satellite is made up, and none that's high enough is left out.
+  claim result.sights.map(sight => sight.satellite) == planned.sky.satellites_at(second)
+    .filter(satellite => satellite.direction.elevation >= planned.ship.min_elevation)
+
+  // Each is looked for from where the ship is at that second.
+  claim identical(result.fix, planned.route.fix_at(second))
+  claim every sight in result.sights {
+    identical(
+      sight.land,
+      terrain.cover_from(
+        planned.terrain, result.fix.position, planned.ship.antenna_height_m,
+        sight.satellite.direction,
+      ),
+    )
+  }
+
   fix = planned.route.fix_at(second)
   sights = planned.sky.satellites_at(second)
     .filter(satellite => satellite.direction.elevation >= planned.ship.min_elevation)
