@@ -1,7 +1,15 @@
 import random
 
-fn grid_of(south: F64, west: F64, cell: F64, columns: Int, heights: [Int]) -> Grid {
-  size = "ncols {columns}\nnrows {heights.size / columns}\ncellsize {cell}\n"
+// A cell is `cell` degrees from south to north, and `stretch` times that from west to east.
+fn grid_of(
+  south: F64,
+  west: F64,
+  cell: F64,
+  columns: Int,
+  heights: [Int],
+  stretch: F64 = 1.0,
+) -> Grid {
+  size = "ncols {columns}\nnrows {heights.size / columns}\ndx {cell * stretch}\ndy {cell}\n"
   grid.parse("{size}xllcorner {west}\nyllcorner {south}\n{heights.map(h => "{h}").join(" ")}")
 }
 
@@ -26,6 +34,22 @@ test "a cliff hides what's behind it, and is grazed by what's just above it" {
   }
 }
 
+test "a distant ridge is grazed, long after the sight line has risen above the highest land" {
+  // It's 22 km away, and its top is 2.42° up. A line at 4.4° is above that height after 13 km.
+  ridge = grid_of(0.2, -0.005, 0.01, 1, [1000])
+  expect look(ridge, 0.0, 0.0, 0.0, 2.4) is :hidden(_)
+  for elevation in [2.45, 3.0, 4.4] { expect look(ridge, 0.0, 0.0, 0.0, elevation) == :grazing }
+  expect look(ridge, 0.0, 0.0, 0.0, 4.45) == :clear
+}
+
+test "a line that grazes a near hill can still be hidden by one behind it" {
+  // The hill is 111 m away, and its top is 10° up. The next is in the same stride, or a later one.
+  gap = each(0, 20)
+  land = grid_of(-0.0005, 0.001, 0.001, gap + 2, [40] + List.filled(gap, 0) + [900])
+  expect look(land, 0.0, 0.0, 90.0, 11.0) is :hidden(by)
+    and by.longitude.is_near(0.0025 + 0.001 * F64(gap), 1e-6)
+}
+
 test "a far mountain sinks behind the curve of the Earth" {
   // At 111 km, the sea has fallen away by 970 m.
   expect look(grid_of(1.0, -0.05, 0.1, 1, [1000]), 0.0, 0.0, 0.0, 0.0) is :hidden(_)
@@ -39,6 +63,14 @@ test "a cliff is seen across the date line, and across the seam of a grid of the
     is :hidden(_)
   expect look(grid_of(-45.0, -180.0, 90.0, 4, [0, 0, 0, 100]), 0.0, -179.999, 270.0, 20.0)
     is :hidden(_)
+}
+
+test "oblong cells are placed by their width, on either side of the date line" {
+  // Each cliff is 0.05° of longitude away, which here is 1,251 m, and its top is 45° up.
+  (west, longitude, azimuth) = each((-179.96, 179.99, 90.0), (179.86, -179.99, 270.0))
+  cliff = grid_of(-77.01, west, 0.02, 1, [1271], stretch: 5.0)
+  expect look(cliff, -77.0, longitude, azimuth, 44.9) is :hidden(_)
+  expect look(cliff, -77.0, longitude, azimuth, 45.1) == :grazing
 }
 
 test "a ship that the grid puts inside a hill sees nothing, even overhead" {
@@ -59,9 +91,9 @@ fn cell_along(land: Grid, eye: Point, azimuth: F64, metres: F64) -> (Int, Int) {
 }
 
 // Returns the skyline's elevation in degrees, by sampling the land at every metre.
-fn sampled_skyline(land: Grid, eye: Point, azimuth: F64) -> F64 {
+fn sampled_skyline(land: Grid, eye: Point, azimuth: F64, reach_m: F64) -> F64 {
   var skyline = -90.0, metres = 0.0, step = 1.0, previous = cell_along(land, eye, azimuth, 0.0)
-  while metres < 6000.0 {
+  while metres < reach_m {
     (column, row) = cell_along(land, eye, azimuth, metres + step)
 
     // A diagonal step has jumped over the corner of a cell, so it's taken again in smaller ones.
@@ -83,20 +115,24 @@ fn sampled_skyline(land: Grid, eye: Point, azimuth: F64) -> F64 {
   skyline
 }
 
-test "sight lines agree with a skyline that's sampled metre by metre" {
-  var rng = random.new(each(0..4)), ridges = 0
-  south = each(-77.0, 0.0, 80.0)
-  heights = List.filled_by(144, _ => if rng.below(3) == 0 { rng.below(150) } else { 0 })
-  land = grid_of(south, 15.0, 0.002, 12, heights)
+// The grid has 12 cells each way, and its land is lower than `top_m`.
+fn compare_with_skyline(seed: Int, south: F64, cell: F64, stretch: F64, top_m: Int) {
+  var rng = random.new(seed), ridges = 0
+  heights = List.filled_by(144, _ => if rng.below(3) == 0 { rng.below(top_m) } else { 0 })
+  land = grid_of(south, 15.0, cell, 12, heights, stretch)
+
+  // This reaches well past the far corner. A degree is at most 112 km.
+  longer_side = cell * (stretch * south.to_radians().cos()).max_ignoring_nan(1.0)
+  reach_m = 27.0 * longer_side * 112_000.0
   for _ in 0..25 {
     // The ship may be off the grid.
     eye = Point {
-      latitude: south - 0.004 + 0.032 * rng.float(),
-      longitude: 14.996 + 0.032 * rng.float(),
+      latitude: south + cell * (16.0 * rng.float() - 2.0),
+      longitude: 15.0 + cell * stretch * (16.0 * rng.float() - 2.0),
     }
 
     azimuth = F64(rng.below(360))
-    skyline = sampled_skyline(land, eye, azimuth)
+    skyline = sampled_skyline(land, eye, azimuth, reach_m)
     if skyline > 45.0 { continue }  // So close to a cliff, a metre is too coarse a step.
 
     above = skyline.max_ignoring_nan(0.0) + 2.5
@@ -104,9 +140,35 @@ test "sight lines agree with a skyline that's sampled metre by metre" {
     if skyline > 1.0 {
       ridges += 1
       expect look(land, eye.latitude, eye.longitude, azimuth, skyline - 0.02) is :hidden(_)
-      expect look(land, eye.latitude, eye.longitude, azimuth, skyline + 0.5) == :grazing
+      for margin in [0.5, 1.98] {
+        expect look(land, eye.latitude, eye.longitude, azimuth, skyline + margin) == :grazing
+      }
     }
   }
 
   expect ridges > 0
+}
+
+test "sight lines agree with a skyline that's sampled metre by metre" {
+  compare_with_skyline(
+    each(0..4),
+    south: each(-77.0, 0.0, 80.0),
+    cell: 0.002,
+    stretch: 1.0,
+    top_m: 150,
+  )
+}
+
+test "sight lines agree with that skyline over oblong cells" {
+  compare_with_skyline(
+    each(0..3),
+    south: each(-77.0, 80.0),
+    cell: 0.002,
+    stretch: each(0.5, 5.0),
+    top_m: 150,
+  )
+}
+
+test "sight lines agree with that skyline over distant mountains" {
+  compare_with_skyline(each(0..2), south: each(-77.0, 80.0), cell: 0.01, stretch: 5.0, top_m: 1500)
 }
