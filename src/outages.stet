@@ -21,7 +21,32 @@ pub spec fn Outage.has_good_headings(self, planned: Voyage) -> Bool {
   }
 }
 
+// Whether this is why no satellite can be seen. A part of the ship is named only if it hides the
+// highest satellite that the land doesn't.
+pub spec fn Cause.explains(self, seen: View, vessel: Ship) -> Bool {
+  match self {
+    :no_satellite => seen.sights.size == 0
+    :terrain => seen.sights.size > 0 and every sight in seen.sights { sight.land is :hidden(_) }
+    :ship(name) => any highest in seen.sights {
+      direction = highest.satellite.direction
+      highest.land is not :hidden(_)
+        and every other in seen.sights {
+          other.land is :hidden(_) or other.satellite.direction.elevation <= direction.elevation
+        }
+        and any part in vessel.obstructions {
+          part.name == name and part.hides(seen.fix.heading, direction)
+        }
+    }
+  }
+}
+
+pub spec fn Outage.has_right_cause(self, planned: Voyage) -> Bool {
+  every second in @from..@until { @cause.explains(view.at(planned, second), planned.ship) }
+}
+
 fn cause_of(seen: View, vessel: Ship) -> Cause {
+  claim result.explains(seen, vessel)
+
   if seen.sights.is_empty() { return :no_satellite }
 
   highest = seen.sights
@@ -48,6 +73,8 @@ fn outage_from(forecast: Forecast, from: Second) -> Outage {
   claim result.from == from and from < result.until <= forecast.services.size
   claim every second in from..result.until { forecast.services[second] is none }
   claim result.has_good_headings(forecast.voyage)
+  claim result.has_right_cause(forecast.voyage)
+  claim identical(result.fix, forecast.voyage.route.fix_at(from))
 
   planned = forecast.voyage
   first = view.at(planned, from)
@@ -79,6 +106,10 @@ pub fn list(forecast: Forecast) -> List<Outage> {
   }
 
   claim every outage in result { outage.has_good_headings(forecast.voyage) }
+  claim every outage in result { outage.has_right_cause(forecast.voyage) }
+  claim every outage in result {
+    identical(outage.fix, forecast.voyage.route.fix_at(outage.from))
+  }
 
   var outages = List<Outage>(), second = 0
   while second < forecast.services.size {

@@ -37,6 +37,18 @@ test "a heading isn't suggested for a satellite that the land hides anyway" {
   expect not outage.headings.has(0) and not outage.headings.has(1500)
 }
 
+test "the cause is the part that hides the highest of the satellites that the land doesn't" {
+  vessel = ship_with(
+    `{"name": "mast", "from": 350, "to": 10, "top": 60}, {"name": "funnel", "from": 165, "to": 200, "top": 60}`
+  )
+
+  // The one behind the cliff is higher than both.
+  (ahead, astern, part) = each((15, 10, "mast"), (10, 15, "funnel"))
+  sky = samples.fixed_sky(["east,90,20,80,100", "a,0,{ahead},80,100", "b,180,{astern},80,100"])
+  outage = list(Forecast(samples.fjord(sky, vessel)))[0]
+  expect (outage.from, outage.until, outage.cause) == (20, 30, :ship(part))
+}
+
 test "an outage is split where no one heading would serve any longer" {
   // The only gap is 10° wide, and the satellite moves by about 1° a second.
   vessel = ship_with(`{"name": "hangar", "from": 10, "to": 360, "top": 80}`)

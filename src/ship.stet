@@ -38,7 +38,7 @@ pub fn parse(text: Str) -> Ship fails Invalid {
 }
 
 // What it means to be hidden, said without the code's modular arithmetic.
-spec fn Obstruction.hides(self, heading: Bearing, direction: Direction) -> Bool {
+pub spec fn Obstruction.hides(self, heading: Bearing, direction: Direction) -> Bool {
   turned = direction.azimuth - heading
   off_bow = if turned < 0 { turned + full_turn } else { turned }
   is_between_edges = if @from <= @to {
@@ -67,6 +67,7 @@ fn Obstruction.is_within(self, margin: Margin, heading: Bearing, direction: Dire
 // Returns the first obstruction that's in the way.
 pub fn Ship.blocker(self, heading: Bearing, direction: Direction) -> read Obstruction? {
   claim (result is none) == @is_clear(heading, direction)
+  claim if result is some(part) { @obstructions.has(part) and part.hides(heading, direction) }
 
   @obstructions.first_where(each => each.is_within(0, heading, direction))
 }
