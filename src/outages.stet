@@ -105,6 +105,16 @@ pub fn list(forecast: Forecast) -> List<Outage> {
       != any outage in result { outage.from <= second < outage.until }
   }
 
+  // They're in order and within the voyage, and none is empty or overlaps another.
+  claim every outage in result { outage.from < outage.until <= forecast.voyage.route.seconds }
+  claim every later in 0..result.size {
+    every earlier in 0..later { result[earlier].until <= result[later].from }
+  }
+
+  // So their lengths add up to the time that the link is down.
+  claim result.sum(outage => outage.until - outage.from)
+    == forecast.services.count(service => service is none)
+
   claim every outage in result { outage.has_good_headings(forecast.voyage) }
   claim every outage in result { outage.has_right_cause(forecast.voyage) }
   claim every outage in result {
@@ -113,6 +123,11 @@ pub fn list(forecast: Forecast) -> List<Outage> {
 
   var outages = List<Outage>(), second = 0
   while second < forecast.services.size {
+    invariant second <= forecast.services.size
+    invariant every outage in outages { outage.until <= second }
+    invariant outages.sum(outage => outage.until - outage.from)
+      == forecast.services[..second].count(service => service is none)
+
     if forecast.services[second] is none {
       outage = outage_from(forecast, second)
       second = outage.until
