@@ -21,6 +21,25 @@ pub spec fn Outage.has_good_headings(self, planned: Voyage) -> Bool {
   }
 }
 
+pub spec fn clears(planned: Voyage, heading: Bearing, from: Second, until: Second) -> Bool {
+  every second in from..until { view.at(planned, second).is_open(planned.ship, heading) }
+}
+
+pub spec fn can_be_cleared(seen: View, vessel: Ship) -> Bool {
+  any heading: Bearing { heading % degree == 0 and seen.is_open(vessel, heading) }
+}
+
+// It has just the whole degrees that clear all of it. If it has none, then none clears even a
+// second of it.
+pub spec fn Outage.has_every_heading(self, planned: Voyage) -> Bool {
+  every heading: Bearing {
+    @headings.has(heading) == (heading % degree == 0 and clears(planned, heading, @from, @until))
+  }
+    and every second in @from..@until {
+      @headings.size > 0 or not can_be_cleared(view.at(planned, second), planned.ship)
+    }
+}
+
 // Whether this is why no satellite can be seen. A part of the ship is named only if it hides the
 // highest satellite that the land doesn't.
 pub spec fn Cause.explains(self, seen: View, vessel: Ship) -> Bool {
@@ -44,6 +63,20 @@ pub spec fn Outage.has_right_cause(self, planned: Voyage) -> Bool {
   every second in @from..@until { @cause.explains(view.at(planned, second), planned.ship) }
 }
 
+// If the link is still down when it ends, then the cause changes there, or its headings all stop
+// serving, or a turn begins to help.
+spec fn Outage.ends_for_a_reason(self, planned: Voyage) -> Bool {
+  if @until >= planned.route.seconds or has_sight(planned, @until) { return true }
+
+  next = view.at(planned, @until)
+  cause_of(next, planned.ship) != @cause
+    or if @headings.size == 0 {
+      can_be_cleared(next, planned.ship)
+    } else {
+      every heading in @headings { not next.is_open(planned.ship, heading) }
+    }
+}
+
 fn cause_of(seen: View, vessel: Ship) -> Cause {
   claim result.explains(seen, vessel)
 
@@ -63,9 +96,27 @@ const every_heading: List<Bearing> = List.filled_by(360, degrees => degrees * de
 // Returns those of the headings that give sight of a satellite.
 fn clearing(headings: [Bearing], seen: View, vessel: Ship) -> List<Bearing> {
   claim every heading in result { headings.has(heading) and seen.is_open(vessel, heading) }
+  claim every heading in headings {
+    if seen.is_open(vessel, heading) { result.has(heading) }
+  }
 
   if seen.sights.all(sight => sight.land is :hidden(_)) { return [] }
   headings.filter(heading => seen.sights.any(sight => sight.is_visible(vessel, heading)))
+}
+
+fn all_clearing(seen: View, vessel: Ship) -> List<Bearing> {
+  claim every heading: Bearing {
+    result.has(heading) == (heading % degree == 0 and seen.is_open(vessel, heading))
+  }
+
+  claim (result.size > 0) == can_be_cleared(seen, vessel)
+
+  prove every i in 0..360 { every_heading[i] == i * degree }
+  prove every heading: Bearing {
+    if heading % degree == 0 { every_heading[heading / degree] == heading }
+  }
+
+  clearing(every_heading, seen, vessel)
 }
 
 fn outage_from(forecast: Forecast, from: Second) -> Outage {
@@ -73,19 +124,30 @@ fn outage_from(forecast: Forecast, from: Second) -> Outage {
   claim result.from == from and from < result.until <= forecast.services.size
   claim every second in from..result.until { forecast.services[second] is none }
   claim result.has_good_headings(forecast.voyage)
+  claim result.has_every_heading(forecast.voyage)
   claim result.has_right_cause(forecast.voyage)
+  claim result.ends_for_a_reason(forecast.voyage)
   claim identical(result.fix, forecast.voyage.route.fix_at(from))
 
   planned = forecast.voyage
   first = view.at(planned, from)
   cause = cause_of(first, planned.ship)
-  var headings = clearing(every_heading, first, planned.ship), until = from + 1
+  var headings = all_clearing(first, planned.ship), until = from + 1
   while until < forecast.services.size and forecast.services[until] is none {
+    invariant from < until <= forecast.services.size
+    invariant every heading: Bearing {
+      headings.has(heading) == (heading % degree == 0 and clears(planned, heading, from, until))
+    }
+
+    invariant every second in from..until {
+      headings.size > 0 or not can_be_cleared(view.at(planned, second), planned.ship)
+    }
+
     seen = view.at(planned, until)
     if cause_of(seen, planned.ship) != cause { break }
 
     if headings.is_empty() {
-      if not clearing(every_heading, seen, planned.ship).is_empty() { break }
+      if not all_clearing(seen, planned.ship).is_empty() { break }
     } else {
       still_clearing = clearing(headings, seen, planned.ship)
       if still_clearing.is_empty() { break }
@@ -116,7 +178,9 @@ pub fn list(forecast: Forecast) -> List<Outage> {
     == forecast.services.count(service => service is none)
 
   claim every outage in result { outage.has_good_headings(forecast.voyage) }
+  claim every outage in result { outage.has_every_heading(forecast.voyage) }
   claim every outage in result { outage.has_right_cause(forecast.voyage) }
+  claim every outage in result { outage.ends_for_a_reason(forecast.voyage) }
   claim every outage in result {
     identical(outage.fix, forecast.voyage.route.fix_at(outage.from))
   }
@@ -140,10 +204,20 @@ pub fn list(forecast: Forecast) -> List<Outage> {
   outages
 }
 
+// The shorter way round, to port or to starboard.
+spec fn turn_between(from: Bearing, to: Bearing) -> Int {
+  min((from - to).floor_mod(full_turn), (to - from).floor_mod(full_turn))
+}
+
 // Returns the heading that takes the smallest turn from the planned one.
 pub fn Outage.suggestion(self) -> Bearing? {
   claim (result is none) == @headings.is_empty()
   claim if result is some(heading) { @headings.has(heading) }
+  claim if result is some(heading) {
+    every other in @headings {
+      turn_between(@fix.heading, heading) <= turn_between(@fix.heading, other)
+    }
+  }
 
   @headings.min_by(heading => {
     apart = (heading - @fix.heading).abs()
