@@ -125,10 +125,24 @@ fn cause_text(cause: Cause) -> Text {
   }
 }
 
-// Writes a list of whole degrees as runs, such as "0-249,286-359".
-fn ranges_text(headings: [Bearing]) -> Text {
+spec fn is_in_a_run(runs: [(Int, Int)], degrees: Int) -> Bool {
+  any run in runs { run.0 <= degrees <= run.1 }
+}
+
+// Returns the first and the last of each run of consecutive whole degrees.
+fn runs_of(headings: [Bearing]) -> List<(Int, Int)> {
+  // No heading is left out, and no run takes in a heading that wasn't given.
+  claim every degrees: Int {
+    is_in_a_run(result, degrees) == any heading in headings { heading / degree == degrees }
+  }
+
   var runs = List<(Int, Int)>()
-  for heading in headings {
+  for done, heading in headings {
+    invariant every run in runs { run.0 <= run.1 }
+    invariant every each: Int {
+      is_in_a_run(runs, each) == any earlier in headings[..done] { earlier / degree == each }
+    }
+
     degrees = heading / degree
     if edit runs.last() is some(run) and run.1 + 1 == degrees {
       run.1 = degrees
@@ -137,8 +151,15 @@ fn ranges_text(headings: [Bearing]) -> Text {
     }
   }
 
-  runs.map(((first, last)) => "{first}-{last}").join(",")
+  runs
 }
+
+// Writes a list of whole degrees as runs, such as "0-249,286-359".
+fn ranges_text(headings: [Bearing]) -> Text {
+  runs_of(headings).map(((first, last)) => "{first}-{last}").join(",")
+}
+
+expect ranges_text([0, 200, 300, 35_900]) == "0-0,2-3,359-359"
 
 // The whole answer to OUTAGES. The parts of one unbroken outage share a number.
 pub fn outage_lines(forecast: Forecast) -> Text {
