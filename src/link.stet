@@ -2,6 +2,7 @@
 // sizes of the packets sent so far. Nothing here reads a clock or a random number.
 import ./forecast { Forecast, has_sight }
 import ./route { Ms }
+import ./sky { Service }
 
 pub const max_payload_size = 65_507  // the most that a UDP datagram holds
 const header_size = 28  // IP and UDP add this to each packet, and it takes time to send too.
@@ -14,19 +15,42 @@ pub type Fate = arrives(at: Ms) | lost(Loss)
 // The transmitter's time is in microseconds, since a fast link sends many packets a millisecond.
 pub type Link { busy_until_us: Size = 0, pub readonly last_arrival: Ms = 0 }
 
-pub fn Link.new() -> Link { Link {} }
+// The millisecond from which nothing is being transmitted, and nothing is on its way.
+spec fn Link.idle_from(self) -> Int { max(@busy_until_us.ceil_div(1000), @last_arrival) }
+
+pub fn Link.new() -> Link {
+  claim result.idle_from() == 0
+
+  Link {}
+}
 
 // Whether a satellite is in sight at every millisecond from `from` to `to`, including both.
 pub spec fn is_in_sight_throughout(forecast: Forecast, from: Int, to: Int) -> Bool {
   every ms in from..=to { has_sight(forecast.voyage, ms / 1000) }
 }
 
+// Whether this is the least number of microseconds in which the packet and its headers can be sent.
+spec fn is_time_to_send(us: Int, size: Int, service: Service) -> Bool {
+  (us - 1) * service.kbps < (size + 28) * 8000 <= us * service.kbps
+}
+
+spec fn is_on_time(fate: Fate, forecast: Forecast, sent: Int, due: Int) -> Bool {
+  if fate is :arrives(at) { at == due } else { not is_in_sight_throughout(forecast, sent, due) }
+}
+
 // Returns what first breaks the link between two times, including both.
 fn first_break(forecast: Forecast, from_ms: Size, to_ms: Size) -> Loss? {
   claim (result is none)
     == every second in from_ms / 1000..=to_ms / 1000 { has_sight(forecast.voyage, second) }
+  claim if from_ms <= to_ms {
+    (result is none) == is_in_sight_throughout(forecast, from_ms, to_ms)
+  }
 
   for second in from_ms / 1000..to_ms / 1000 + 1 {
+    prove if from_ms <= to_ms and is_in_sight_throughout(forecast, from_ms, to_ms) {
+      has_sight(forecast.voyage, max(second * 1000, from_ms) / 1000)
+    }
+
     if second >= forecast.services.size { return :voyage_over }
     if forecast.services[second] is none { return :outage }
   }
@@ -43,10 +67,33 @@ pub fn Link.carry(edit self, forecast: Forecast, sent: Ms, size: PayloadSize) ->
   claim if result is :lost(_) { @last_arrival == old @last_arrival }
 
   // An idle link doesn't lose a packet without a reason. Nothing takes ten minutes to cross.
-  claim if old @busy_until_us <= sent * 1000
-      and old @last_arrival <= sent
+  claim if (old self).idle_from() <= sent
       and every second in sent / 1000..=sent / 1000 + 600 { has_sight(forecast.voyage, second) } {
     result is :arrives(_)
+  }
+
+  // Whatever it has carried or lost, a link is idle again ten minutes after its latest packet.
+  claim @idle_from() <= max((old self).idle_from(), sent + 600_000)
+
+  // A packet is transmitted if its turn comes within two seconds, and the link stays up until then.
+  // Any other takes none of the transmitter's time.
+  spec turn_us = max(sent * 1000, old @busy_until_us)
+  spec is_congested = turn_us > (sent + 2000) * 1000
+  spec is_transmitted = not is_congested and is_in_sight_throughout(forecast, sent, turn_us / 1000)
+  claim (result is :lost(:congestion)) == (is_congested and has_sight(forecast.voyage, sent / 1000))
+  claim if not is_transmitted { result is :lost(_) and self == old self }
+
+  // It takes just as long as its bits need, and then arrives as early as it may, unless sight is
+  // lost before that.
+  claim if is_transmitted {
+    forecast.services[turn_us / 1_000_000] is some(service)
+      and is_time_to_send(@busy_until_us - turn_us, size, service)
+      and is_on_time(
+        result,
+        forecast,
+        sent,
+        max(@busy_until_us.ceil_div(1000) + service.delay_ms, old @last_arrival),
+      )
   }
 
   start_us = max(sent * 1000, @busy_until_us)

@@ -1,4 +1,5 @@
 import ./samples
+import ./voyage { Voyage }
 
 // Each packet is the time that it's sent, and its size.
 fn fates(packets: [(Int, Int)], satellites: Str = samples.satellites_csv) -> List<Fate> {
@@ -45,4 +46,22 @@ test "a fast link sends many packets in a millisecond" {
 test "a packet doesn't overtake when the link changes to a nearer satellite" {
   sky = samples.fixed_sky(["east,90,20,80,100", "far,0,50,8,900"])
   expect fates([(29_900, 72), (30_000, 72)], sky) == [:arrives(30_900), :arrives(30_900)]
+}
+
+test "the slowest link carries the largest packet, and is idle again within ten minutes" {
+  long_route = samples.route_csv.replace("08:01:40Z", "09:00:00Z")
+  slowest = samples.fixed_sky(["a,0,80,1,60000"]).replace("08:01:40Z", "09:00:00Z")
+  planned = route.parse(long_route)
+  forecast =
+    Forecast(Voyage { ..samples.fjord(), sky: sky.parse(slowest, planned, 1h), route: planned })
+  var link = Link()
+  expect link.carry(forecast, 0, max_payload_size) == :arrives(584_280)
+  expect link.carry(forecast, 500_000, 0) == :lost(:congestion)
+  expect link.carry(forecast, 600_000, 0) == :arrives(660_224)
+}
+
+test "a packet that's lost on the way takes the transmitter's time, and one that never sets out doesn't" {
+  sky = samples.fixed_sky(["east,90,20,32,100"])
+  expect fates([(59_000, 47_972), (70_000, 72)], sky) == [:lost(:outage), :arrives(71_125)]
+  expect fates([(69_000, 47_972), (70_000, 72)], sky) == [:lost(:outage), :arrives(70_125)]
 }
