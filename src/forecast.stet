@@ -14,6 +14,10 @@ pub spec fn has_sight(planned: Voyage, second: Int) -> Bool {
 pub type Forecast { pub readonly voyage: Voyage, pub readonly services: List<Service?> }
   claim @services.size == @voyage.route.seconds
   claim every second, service in @services { (service is not none) == has_sight(@voyage, second) }
+  // It depends on the voyage alone, however the work was shared among the cores.
+  claim every second, service in @services {
+    service == view.at(@voyage, second).service(@voyage.ship)
+  }
 
 pub fn Forecast.new(take planned: Voyage) -> Forecast {
   services = parallel.filled_by(

@@ -59,6 +59,13 @@ pub fn Sight.is_grazing(self, vessel: Ship, heading: Bearing) -> Bool {
 }
 
 fn Sight.service(self, vessel: Ship, heading: Bearing) -> Service {
+  claim result.delay_ms == @satellite.service.delay_ms
+  claim if @is_grazing(vessel, heading) {
+    4 * (result.kbps - 1) < @satellite.service.kbps <= 4 * result.kbps
+  } else {
+    result.kbps == @satellite.service.kbps
+  }
+
   full = @satellite.service
   if not @is_grazing(vessel, heading) { return full }
   Service { ..full, kbps: full.kbps.ceil_div(grazing_slowdown) }
@@ -67,6 +74,20 @@ fn Sight.service(self, vessel: Ship, heading: Bearing) -> Service {
 // The antenna takes the fastest visible satellite, and of those the one with the least delay.
 pub fn View.service(self, vessel: Ship) -> Service? {
   claim (result is not none) == @is_open(vessel, @fix.heading)
+
+  // A hidden satellite never lends its service, and no visible one has a better.
+  claim if result is some(best) {
+    any sight in @sights {
+      sight.is_visible(vessel, @fix.heading) and sight.service(vessel, @fix.heading) == best
+    }
+  }
+
+  claim every sight in @sights {
+    if result is some(best) and sight.is_visible(vessel, @fix.heading) {
+      other = sight.service(vessel, @fix.heading)
+      other.kbps < best.kbps or (other.kbps == best.kbps and other.delay_ms >= best.delay_ms)
+    }
+  }
 
   @sights
     .filter(sight => sight.is_visible(vessel, @fix.heading))
