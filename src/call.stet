@@ -1,8 +1,9 @@
 // A call between a ship and a shore, in voyage time. Each caller has its own clock, which only its
 // commands move. A command is begun, waits until its answer is certain whatever the partner does
 // next, and is then finished. So real time decides when a caller is answered, but never what with.
-import shared_state { Queue, Visitor }
+import shared_state { Visitor }
 import ./forecast { Forecast }
+import ./inbox { Inbox }
 import ./link { Fate, Link }
 import ./route { Ms }
 
@@ -14,8 +15,6 @@ pub fn Side.other(self) -> Side {
 
 pub type Payload = List<u8> where it.size <= link.max_payload_size
 pub data Packet { sent: Ms, arrives: Ms, payload: Payload }
-
-fn Packet.memory(self) -> Size { 64 + @payload.size }
 
 pub type CallError = seat_taken | time_has_passed | jammed | partner_lost
 
@@ -32,8 +31,7 @@ type Seat {
   activity: Activity = :absent,
   clock: Ms = 0,
   outgoing: Link = Link(),
-  inbox: Queue<Packet> = Queue(),  // in order of arrival, including packets that are in flight
-  inbox_memory: Size = 0,
+  inbox: Inbox = Inbox(),
 }
 
 fn Seat.has_left(self) -> Bool { @activity is :finished | :lost }
@@ -58,7 +56,7 @@ pub fn Call.visit_tables(edit self, edit visitor: Visitor) {
 
 fn Call.seat(self, side: Side) -> edit Seat { @seats[Int(side)] }
 
-fn Call.is_full(self, side: Side) -> Bool { @seat(side).inbox_memory >= @max_inbox_memory }
+fn Call.is_full(self, side: Side) -> Bool { @seat(side).inbox.memory >= @max_inbox_memory }
 
 pub fn Call.is_over(self) -> Bool {
   @seats.all(seat => seat.activity is :absent or seat.has_left())
@@ -88,7 +86,7 @@ pub fn Call.begin_listen(edit self, side: Side, until: Ms) fails CallError {
 // in order, and later than they're sent.
 fn Call.is_settled(self, side: Side, until: Ms) -> Bool {
   partner = @seat(side.other())
-  not @seat(side).inbox.is_empty()
+  @seat(side).inbox.first() is not none
     or partner.activity is :finished
     or partner.earliest_send() >= until
 }
@@ -121,9 +119,7 @@ pub fn Call.finish_send(edit self, side: Side, forecast: Forecast, take payload:
 
   edit receiver = @seat(side.other())
   if fate is :arrives(arrives) and not receiver.has_left() {
-    packet = Packet { sent, arrives, payload }
-    receiver.inbox_memory += packet.memory()
-    receiver.inbox.push_back(packet)
+    receiver.inbox.push(Packet { sent, arrives, payload })
   }
 
   fate
@@ -141,10 +137,7 @@ pub fn Call.finish_listen(edit self, side: Side) -> Packet? fails CallError {
   seat.clock = seat.earliest_send()
   seat.activity = :thinking
   if (try seat.inbox.first()).arrives > until { return none }
-
-  packet = seat.inbox.pop_front() else panic("the inbox has a first packet")
-  seat.inbox_memory -= packet.memory()
-  packet
+  seat.inbox.pop()
 }
 
 pub fn Call.leave(edit self, side: Side, said_goodbye: Bool) {
