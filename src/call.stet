@@ -3,6 +3,7 @@
 // next, and is then finished. So real time decides when a caller is answered, but never what with.
 import shared_state { Visitor }
 import ./forecast { Forecast }
+import ./history { History, Sending, has_crossed_in_sight, replay }
 import ./inbox { Inbox }
 import ./link { Fate, Link }
 import ./route { Ms }
@@ -32,6 +33,7 @@ type Seat {
   clock: Ms = 0,
   outgoing: Link = Link(),
   inbox: Inbox = Inbox(),
+  history: ProofOnly<History> = proof_only(History {}),
 }
 
 fn Seat.has_left(self) -> Bool { @activity is :finished | :lost }
@@ -42,11 +44,42 @@ fn Seat.earliest_send(self) -> Ms {
   max(@clock, min(until, @inbox.first()?.arrives else until))
 }
 
+// Its packets have had the fates that a new link would give them.
+spec fn Seat.has_sent_in_turn(self) -> Bool {
+  replayed = replay(@history.sendings)
+  @history.fates == replayed.fates and (@has_left() or @outgoing == replayed.link)
+}
+
+// It has been handed the first of the packets that crossed, and its inbox holds all the rest.
+spec fn Seat.has_packets_of(self, sender: Seat) -> Bool {
+  crossed = replay(sender.history.sendings).crossed
+  if @has_left() {
+    @history.handed().is_prefix_of(crossed)
+  } else {
+    @history.handed() + @inbox.packets == crossed
+  }
+}
+
+// All that a caller's command may change of its partner's is the inbox.
+spec fn Seat.is_undisturbed(self, before: Seat) -> Bool {
+  identical(self, Seat { ..before, inbox: @inbox })
+}
+
 // A sender waits while its partner's inbox takes `max_inbox_memory` or more. Dropping the packet
 // instead would make the deliveries depend on how fast the partner reads.
 pub type Call { max_inbox_memory: Size, seats: [Seat; 2], is_jammed: Bool = false }
+  claim @seats[0].has_sent_in_turn() and @seats[1].has_sent_in_turn()
+  claim @seats[0].has_packets_of(@seats[1]) and @seats[1].has_packets_of(@seats[0])
+  // A history holds just what the two methods that give answers say that it does.
+  claim every method except [finish_send, finish_listen, seat] {
+    every side: Side {
+      identical(@seat(side).history, (old self).seat(side).history)
+    }
+  }
 
 pub fn Call.new(max_inbox_memory: Size) -> Call {
+  claim every seat in result.seats { identical(seat.history, History {}) }
+
   Call { max_inbox_memory, seats: [Seat {}, Seat {}] }
 }
 
@@ -68,6 +101,8 @@ pub fn Call.begin_join(edit self, side: Side) fails CallError {
 }
 
 pub fn Call.begin_send(edit self, side: Side, at: Ms) fails CallError {
+  require @seat(side).activity is :thinking
+
   if at < @seat(side).clock { fail :time_has_passed }
   @seat(side).clock = at
   @seat(side).activity = :sending
@@ -78,6 +113,8 @@ pub fn Call.begin_send(edit self, side: Side, at: Ms) fails CallError {
 }
 
 pub fn Call.begin_listen(edit self, side: Side, until: Ms) fails CallError {
+  require @seat(side).activity is :thinking
+
   if until < @seat(side).clock { fail :time_has_passed }
   @seat(side).activity = :listening(until)
 }
@@ -110,16 +147,37 @@ pub fn Call.finish_join(edit self, side: Side) {
 
 pub fn Call.finish_send(edit self, side: Side, forecast: Forecast, take payload: Payload) -> Fate
     fails CallError {
-  require @is_ready(side)
+  require @seat(side).activity is :sending and @is_ready(side)
+  claim fails == old @is_jammed
+  claim if fails { identical(self, old self) }
+  claim @seat(side.other()).is_undisturbed((old self).seat(side.other()))
+
+  spec before = (old self).seat(side)
+  claim if succeeds {
+    @seat(side).clock == before.clock
+      and identical(
+        @seat(side).history,
+        before.history.after_sending(
+          Sending { forecast, at: before.clock, payload: old payload },
+          result,
+        ),
+      )
+  }
 
   if @is_jammed { fail :jammed }
-  sent = @seat(side).clock
-  @seat(side).activity = :thinking
-  fate = @seat(side).outgoing.carry(forecast, sent, payload.size)
+  match side {
+    :ship => @seats[0].send_to(edit @seats[1], forecast, payload)
+    :shore => @seats[1].send_to(edit @seats[0], forecast, payload)
+  }
+}
 
-  edit receiver = @seat(side.other())
+fn Seat.send_to(edit self, edit receiver: Seat, forecast: Forecast, take payload: Payload) -> Fate {
+  @activity = :thinking
+  fate = @outgoing.carry(forecast, @clock, payload.size)
+  @history = proof_only(@history.after_sending(Sending { forecast, at: @clock, payload }, fate))
+
   if fate is :arrives(arrives) and not receiver.has_left() {
-    receiver.inbox.push(Packet { sent, arrives, payload })
+    receiver.inbox.push(Packet { sent: @clock, arrives, payload })
   }
 
   fate
@@ -129,6 +187,24 @@ pub fn Call.finish_send(edit self, side: Side, forecast: Forecast, take payload:
 // clock moves to the end of the wait.
 pub fn Call.finish_listen(edit self, side: Side) -> Packet? fails CallError {
   require @is_ready(side)
+  claim if fails {
+    identical(self, old self) and @seat(side.other()).activity is :lost
+  }
+
+  claim @seat(side.other()).is_undisturbed((old self).seat(side.other()))
+
+  spec before = (old self).seat(side)
+  claim if succeeds {
+    identical(@seat(side).history, before.history.after_waiting(result))
+  }
+
+  // A caller is only handed the next of its partner's packets to have crossed, and never early.
+  claim if succeeds and result is some(packet) {
+    sendings = @seat(side.other()).history.sendings
+    packet == replay(sendings).crossed[before.history.handed().size]
+      and has_crossed_in_sight(packet, sendings)
+      and @seat(side).clock == max(before.clock, packet.arrives)
+  }
 
   :listening(until) = @seat(side).activity else panic("the caller has begun to listen")
   if not @is_settled(side, until) { fail :partner_lost }
@@ -136,13 +212,16 @@ pub fn Call.finish_listen(edit self, side: Side) -> Packet? fails CallError {
   edit seat = @seat(side)
   seat.clock = seat.earliest_send()
   seat.activity = :thinking
-  if (try seat.inbox.first()).arrives > until { return none }
-  seat.inbox.pop()
+  is_due = seat.inbox.first() is some(first) and first.arrives <= until
+  answer: Packet? = if is_due { seat.inbox.pop() } else { none }
+  seat.history = proof_only(seat.history.after_waiting(answer))
+  answer
 }
 
 pub fn Call.leave(edit self, side: Side, said_goodbye: Bool) {
   @seat(side) = Seat {
     activity: if said_goodbye { :finished } else { :lost },
     clock: @seat(side).clock,
+    history: @seat(side).history,
   }
 }

@@ -112,3 +112,10 @@ pub fn Link.carry(edit self, forecast: Forecast, sent: Ms, size: PayloadSize) ->
   @last_arrival = arrival
   :arrives(arrival)
 }
+
+// This is `carry` in a form that a claim can call. To a proof, it's none if `carry` doesn't return.
+pub fn Link.after_carrying(self, forecast: Forecast, sent: Ms, size: PayloadSize) -> (Link, Fate)? {
+  var after = copy self
+  fate = after.carry(forecast, sent, size)
+  (after, fate)
+}
