@@ -3,7 +3,7 @@
 // next, and is then finished. So real time decides when a caller is answered, but never what with.
 import shared_state { Visitor }
 import ./forecast { Forecast }
-import ./history { History, Sending, has_crossed_in_sight, replay }
+import ./history { History, Sending, has_crossed_in_sight, hindsight, replay }
 import ./inbox { Inbox }
 import ./link { Fate, Link }
 import ./route { Ms }
@@ -60,6 +60,16 @@ spec fn Seat.has_packets_of(self, sender: Seat) -> Bool {
   }
 }
 
+// Every answer that it has had is still the right one, and it's too late for the sender to spoil
+// any.
+spec fn Seat.has_final_answers(self, sender: Seat) -> Bool {
+  right = hindsight(replay(sender.history.sendings).crossed, @history.waits)
+  @history.answers == right.answers
+    and (@has_left() or @inbox.packets == right.unread)
+    and right.quiet_until <= @clock
+    and (sender.has_left() or right.quiet_until <= sender.earliest_send())
+}
+
 // All that a caller's command may change of its partner's is the inbox.
 spec fn Seat.is_undisturbed(self, before: Seat) -> Bool {
   identical(self, Seat { ..before, inbox: @inbox })
@@ -70,6 +80,7 @@ spec fn Seat.is_undisturbed(self, before: Seat) -> Bool {
 pub type Call { max_inbox_memory: Size, seats: [Seat; 2], is_jammed: Bool = false }
   claim @seats[0].has_sent_in_turn() and @seats[1].has_sent_in_turn()
   claim @seats[0].has_packets_of(@seats[1]) and @seats[1].has_packets_of(@seats[0])
+  claim @seats[0].has_final_answers(@seats[1]) and @seats[1].has_final_answers(@seats[0])
   // A history holds just what the two methods that give answers say that it does.
   claim every method except [finish_send, finish_listen, seat] {
     every side: Side {
@@ -96,12 +107,18 @@ pub fn Call.is_over(self) -> Bool {
 }
 
 pub fn Call.begin_join(edit self, side: Side) fails CallError {
+  claim succeeds == ((old self).seat(side).activity is :absent)
+  claim @seat(side.other()).is_undisturbed((old self).seat(side.other()))
+
   if @seat(side).activity is not :absent { fail :seat_taken }
   @seat(side).activity = :joining
 }
 
 pub fn Call.begin_send(edit self, side: Side, at: Ms) fails CallError {
   require @seat(side).activity is :thinking
+  claim fails == (at < (old self).seat(side).clock)
+  claim if succeeds { @seat(side).activity is :sending and @seat(side).clock == at }
+  claim @seat(side.other()).is_undisturbed((old self).seat(side.other()))
 
   if at < @seat(side).clock { fail :time_has_passed }
   @seat(side).clock = at
@@ -114,6 +131,10 @@ pub fn Call.begin_send(edit self, side: Side, at: Ms) fails CallError {
 
 pub fn Call.begin_listen(edit self, side: Side, until: Ms) fails CallError {
   require @seat(side).activity is :thinking
+  claim fails == (until < (old self).seat(side).clock)
+  claim if succeeds { @seat(side).activity == :listening(until) }
+  claim @seat(side).clock == (old self).seat(side).clock
+  claim @seat(side.other()).is_undisturbed((old self).seat(side.other()))
 
   if until < @seat(side).clock { fail :time_has_passed }
   @seat(side).activity = :listening(until)
@@ -140,7 +161,8 @@ pub fn Call.is_ready(self, side: Side) -> Bool {
 }
 
 pub fn Call.finish_join(edit self, side: Side) {
-  require @is_ready(side)
+  require @seat(side).activity is :joining and @is_ready(side)
+  claim @seat(side.other()).is_undisturbed((old self).seat(side.other()))
 
   @seat(side).activity = :thinking
 }
@@ -174,6 +196,16 @@ pub fn Call.finish_send(edit self, side: Side, forecast: Forecast, take payload:
 fn Seat.send_to(edit self, edit receiver: Seat, forecast: Forecast, take payload: Payload) -> Fate {
   @activity = :thinking
   fate = @outgoing.carry(forecast, @clock, payload.size)
+  spec crossed = replay(@history.sendings).crossed
+  proof if fate is :arrives(arrives)
+      and arrives > hindsight(crossed, receiver.history.waits).quiet_until {
+    history.later_packet_changes_no_answer(
+      crossed,
+      Packet { sent: @clock, arrives, payload },
+      receiver.history.waits,
+    )
+  }
+
   @history = proof_only(@history.after_sending(Sending { forecast, at: @clock, payload }, fate))
 
   if fate is :arrives(arrives) and not receiver.has_left() {
@@ -195,7 +227,9 @@ pub fn Call.finish_listen(edit self, side: Side) -> Packet? fails CallError {
 
   spec before = (old self).seat(side)
   claim if succeeds {
-    identical(@seat(side).history, before.history.after_waiting(result))
+    before.activity is :listening(until)
+      and identical(@seat(side).history, before.history.after_waiting(until, result))
+      and @seat(side).clock == max(before.clock, result?.arrives else until)
   }
 
   // A caller is only handed the next of its partner's packets to have crossed, and never early.
@@ -203,7 +237,12 @@ pub fn Call.finish_listen(edit self, side: Side) -> Packet? fails CallError {
     sendings = @seat(side.other()).history.sendings
     packet == replay(sendings).crossed[before.history.handed().size]
       and has_crossed_in_sight(packet, sendings)
-      and @seat(side).clock == max(before.clock, packet.arrives)
+      and packet.arrives <= @seat(side).clock
+  }
+
+  // It's never told that nothing came while a packet is due.
+  claim if succeeds and result is none and before.activity is :listening(until) {
+    every packet in @seat(side).inbox.packets { packet.arrives > until }
   }
 
   :listening(until) = @seat(side).activity else panic("the caller has begun to listen")
@@ -214,14 +253,29 @@ pub fn Call.finish_listen(edit self, side: Side) -> Packet? fails CallError {
   seat.activity = :thinking
   is_due = seat.inbox.first() is some(first) and first.arrives <= until
   answer: Packet? = if is_due { seat.inbox.pop() } else { none }
-  seat.history = proof_only(seat.history.after_waiting(answer))
+  seat.history = proof_only(seat.history.after_waiting(until, answer))
   answer
 }
 
 pub fn Call.leave(edit self, side: Side, said_goodbye: Bool) {
+  claim @seat(side.other()).is_undisturbed((old self).seat(side.other()))
+
   @seat(side) = Seat {
     activity: if said_goodbye { :finished } else { :lost },
     clock: @seat(side).clock,
     history: @seat(side).history,
+  }
+}
+
+// The same timed traffic gets the same fates and deliveries, in whatever order the two callers'
+// commands reached the relay, and however much room their inboxes had.
+pub proof fn same_traffic_gets_same_deliveries(a: Call, b: Call) {
+  require identical(a.seats[0].history.sendings, b.seats[0].history.sendings)
+  require identical(a.seats[1].history.sendings, b.seats[1].history.sendings)
+
+  claim every i in 0..2 { a.seats[i].history.fates == b.seats[i].history.fates }
+  claim every i in 0..2 {
+    (first, second) = (a.seats[i].history, b.seats[i].history)
+    if first.waits == second.waits { first.answers == second.answers }
   }
 }

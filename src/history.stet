@@ -7,10 +7,12 @@ import ./route { Ms }
 
 pub data Sending { forecast: Forecast, at: Ms, payload: Payload }
 
-// `fates` has the answer to each sending, and `answers` has the answer to each wait for a packet.
+// `sendings` and `waits` are the caller's timed traffic. A wait is the time until which it asked
+// for a packet. `fates` and `answers` are what it was told for each.
 pub spec data History {
   sendings: List<Sending> = [],
   fates: List<Fate> = [],
+  waits: List<Ms> = [],
   answers: List<Packet?> = [],
 }
 
@@ -18,8 +20,8 @@ pub spec fn History.after_sending(self, sending: Sending, fate: Fate) -> History
   History { ..self, sendings: @sendings + [sending], fates: @fates + [fate] }
 }
 
-pub spec fn History.after_waiting(self, answer: Packet?) -> History {
-  History { ..self, answers: @answers + [answer] }
+pub spec fn History.after_waiting(self, until: Ms, answer: Packet?) -> History {
+  History { ..self, waits: @waits + [until], answers: @answers + [answer] }
 }
 
 pub spec fn History.handed(self) -> [Packet] { @answers.filter_map(answer => answer) }
@@ -59,4 +61,38 @@ pub spec fn replay(sendings: [Sending]) -> Replay {
   }
 
   Replay { link, fates: before.fates + [fate], crossed }
+}
+
+// `quiet_until` is the end of the latest wait that found no packet even on its way.
+pub spec data Hindsight { answers: List<Packet?>, unread: List<Packet>, quiet_until: Int }
+
+// Answers each wait with the oldest unread packet, if that's due. `crossed` has all of the
+// partner's packets, including those that it had yet to send when the real answer was given.
+pub spec fn hindsight(crossed: [Packet], waits: [Ms]) -> Hindsight {
+  until = waits.last() else return Hindsight { answers: [], unread: crossed, quiet_until: 0 }
+  before = hindsight(crossed, waits[..waits.size - 1])
+  if before.unread.size == 0 {
+    Hindsight {
+      ..before,
+      answers: before.answers + [none],
+      quiet_until: max(before.quiet_until, until),
+    }
+  } else if before.unread[0].arrives > until {
+    Hindsight { ..before, answers: before.answers + [none] }
+  } else {
+    Hindsight { ..before, answers: before.answers + [before.unread[0]], unread: before.unread[1..] }
+  }
+}
+
+// One more packet changes no answer, so long as it arrives after the quiet.
+pub proof fn later_packet_changes_no_answer(crossed: [Packet], packet: Packet, waits: [Ms]) {
+  require packet.arrives > hindsight(crossed, waits).quiet_until
+
+  spec before = hindsight(crossed, waits)
+  claim hindsight(crossed + [packet], waits)
+    == Hindsight { ..before, unread: before.unread + [packet], quiet_until: 0 }
+
+  if waits.size > 0 {
+    later_packet_changes_no_answer(crossed, packet, waits[..waits.size - 1])
+  }
 }
