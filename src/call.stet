@@ -38,6 +38,8 @@ type Seat {
 
 fn Seat.has_left(self) -> Bool { @activity is :finished | :lost }
 
+fn Seat.is_full(self, room: Size) -> Bool { @inbox.memory >= room }
+
 // Returns the earliest time at which this caller could send, unless it's sent something new.
 fn Seat.earliest_send(self) -> Ms {
   :listening(until) = @activity else return @clock
@@ -54,7 +56,7 @@ spec fn Seat.has_sent_in_turn(self) -> Bool {
 spec fn Seat.has_packets_of(self, sender: Seat) -> Bool {
   crossed = replay(sender.history.sendings).crossed
   if @has_left() {
-    @history.handed().is_prefix_of(crossed)
+    @history.handed().is_prefix_of(crossed) and @inbox.packets.size == 0
   } else {
     @history.handed() + @inbox.packets == crossed
   }
@@ -81,6 +83,9 @@ pub type Call { max_inbox_memory: Size, seats: [Seat; 2], is_jammed: Bool = fals
   claim @seats[0].has_sent_in_turn() and @seats[1].has_sent_in_turn()
   claim @seats[0].has_packets_of(@seats[1]) and @seats[1].has_packets_of(@seats[0])
   claim @seats[0].has_final_answers(@seats[1]) and @seats[1].has_final_answers(@seats[0])
+  // A call is jammed as soon as each caller waits for the other to read, and never before.
+  claim if @is_gridlocked() { @is_jammed }
+  claim every method except [seat] { @is_jammed == (old @is_jammed or @is_gridlocked()) }
   // A history holds just what the two methods that give answers say that it does.
   claim every method except [finish_send, finish_listen, seat] {
     every side: Side {
@@ -88,8 +93,15 @@ pub type Call { max_inbox_memory: Size, seats: [Seat; 2], is_jammed: Bool = fals
     }
   }
 
+spec fn Call.is_gridlocked(self) -> Bool {
+  every seat in @seats {
+    seat.activity is :sending and seat.inbox.memory >= @max_inbox_memory
+  }
+}
+
 pub fn Call.new(max_inbox_memory: Size) -> Call {
   claim every seat in result.seats { identical(seat.history, History {}) }
+  claim not result.is_jammed
 
   Call { max_inbox_memory, seats: [Seat {}, Seat {}] }
 }
@@ -99,8 +111,6 @@ pub fn Call.visit_tables(edit self, edit visitor: Visitor) {
 }
 
 fn Call.seat(self, side: Side) -> edit Seat { @seats[Int(side)] }
-
-fn Call.is_full(self, side: Side) -> Bool { @seat(side).inbox.memory >= @max_inbox_memory }
 
 pub fn Call.is_over(self) -> Bool {
   @seats.all(seat => seat.activity is :absent or seat.has_left())
@@ -126,7 +136,8 @@ pub fn Call.begin_send(edit self, side: Side, at: Ms) fails CallError {
 
   // Each waits for the other to read. This is remembered so that both are refused, and not just
   // the first to look, whose leaving would free the other.
-  if Side.all.all(each => @seat(each).activity is :sending and @is_full(each)) { @is_jammed = true }
+  room = @max_inbox_memory
+  if @seats.all(seat => seat.activity is :sending and seat.is_full(room)) { @is_jammed = true }
 }
 
 pub fn Call.begin_listen(edit self, side: Side, until: Ms) fails CallError {
@@ -154,7 +165,7 @@ pub fn Call.is_ready(self, side: Side) -> Bool {
   partner = @seat(side.other())
   match @seat(side).activity {
     :joining => partner.activity is not :absent
-    :sending => @is_jammed or not @is_full(side.other())
+    :sending => @is_jammed or not partner.is_full(@max_inbox_memory)
     :listening(until) => @is_settled(side, until) or partner.activity is :lost
     :absent | :thinking | :finished | :lost => false
   }
@@ -223,6 +234,7 @@ pub fn Call.finish_listen(edit self, side: Side) -> Packet? fails CallError {
     identical(self, old self) and @seat(side.other()).activity is :lost
   }
 
+  claim if fails { @seat(side).inbox.packets.size == 0 }
   claim @seat(side.other()).is_undisturbed((old self).seat(side.other()))
 
   spec before = (old self).seat(side)
@@ -277,5 +289,17 @@ pub proof fn same_traffic_gets_same_deliveries(a: Call, b: Call) {
   claim every i in 0..2 {
     (first, second) = (a.seats[i].history, b.seats[i].history)
     if first.waits == second.waits { first.answers == second.answers }
+  }
+}
+
+// Nobody waits for a partner that's waiting too, or that has left.
+pub proof fn no_call_is_stuck(call: Call, side: Side) {
+  require call.max_inbox_memory > 0
+  require call.seat(side).activity is :joining | :sending | :listening(_)
+
+  claim match call.seat(side.other()).activity {
+    :joining | :sending | :listening(_) => call.is_ready(side) or call.is_ready(side.other())
+    :finished | :lost => call.is_ready(side)
+    :absent | :thinking => true
   }
 }
