@@ -5,9 +5,10 @@ import error
 import net
 import settings
 import tasks
-import ./call { Packet, Payload, Side }
+import ./call { Payload, Side }
 import ./forecast { Forecast }
-import ./link { Link }
+import ./lane { Lane }
+import ./link
 import ./protocol
 import ./route { Ms }
 
@@ -21,24 +22,20 @@ pub fn open(address: net.Address, server: settings.Peer) -> Sockets {
   Sockets { ship, shore }
 }
 
-// One direction of the link, with its packets in order of arrival.
-type Lane { link: Link = Link(), in_flight: Deque<Packet> = Deque() }
-
 // `departure` is when the voyage would have had to begin, for it to be where it is now.
 type Passage {
   departure: MonotonicTime,
   ship_address: net.Peer,
-  lanes: [Lane; 2] = [Lane {}, Lane {}],
+  lanes: [Lane; 2] = [Lane(), Lane()],
 }
 
 fn Passage.now_ms(self) -> Int { (Clock.monotonic() - @departure).ms() }
 
 fn Passage.accept(edit self, forecast: Forecast, sender: Side, take payload: Payload) {
   sent: Ms = min(@now_ms(), forecast.length_ms())
-  edit lane = @lanes[Int(sender)]
-  fate = lane.link.carry(forecast, sent, payload.size)
-  Console.print("{sender.name} at={sent} size={payload.size} {protocol.fate_text(fate)}")
-  if fate is :arrives(arrives) { lane.in_flight.push_back(Packet { sent, arrives, payload }) }
+  size = payload.size
+  fate = @lanes[Int(sender)].send(forecast, sent, payload)
+  Console.print("{sender.name} at={sent} size={size} {protocol.fate_text(fate)}")
 }
 
 fn Passage.hand_over(self, sockets: Sockets, receiver: Side, payload: [u8]) {
@@ -58,15 +55,14 @@ fn Passage.hand_over(self, sockets: Sockets, receiver: Side, payload: [u8]) {
 fn Passage.deliver_due(edit self, sockets: Sockets) {
   now = @now_ms()
   for sender in Side.all {
-    while @lanes[Int(sender)].in_flight.first() is some(packet) and packet.arrives <= now {
+    while @lanes[Int(sender)].take_due(now) is some(packet) {
       @hand_over(sockets, sender.other(), packet.payload)
-      _ = @lanes[Int(sender)].in_flight.pop_front()
     }
   }
 }
 
 fn Passage.time_to_next_arrival(self) -> Duration {
-  next = @lanes.filter_map(lane => lane.in_flight.first()?.arrives).min() else return forever
+  next = @lanes.filter_map(each => each.next_arrival()).min() else return forever
   @departure + next * 1ms - Clock.monotonic()
 }
 
@@ -84,6 +80,16 @@ fn receive(socket: net.Socket) -> Received {
 // The ship's first datagram sets the clock going, at `start`. Replies go to wherever the ship last
 // sent from. Returns when it's canceled, or when a socket breaks.
 pub fn relay(sockets: Sockets, forecast: Forecast, start: Ms) {
+  // All that it sends is the payload of a packet that a lane gave up, once the clock said it was
+  // due.
+  claim never uses Udp except [Udp.receive, Passage.hand_over]
+  claim before Passage.hand_over(_, _, _, payload) {
+    last Lane.take_due returned some(packet)
+      and last Passage.now_ms returned now
+      and payload == packet.payload
+      and packet.arrives <= now
+  }
+
   :datagram(first, ship_address) = receive(sockets.ship) else return
   var passage = Passage { departure: Clock.monotonic() - start * 1ms, ship_address }
   passage.accept(forecast, :ship, first)

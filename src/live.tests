@@ -83,7 +83,7 @@ test "datagrams that cross both ways at once are each heard once, at their arriv
   scripts = Side.all.map(side => random_script(edit rng, side))
   heard = play(forecast, scripts)
   for sender in Side.all {
-    var alone = Link(), expected = List<Datagram>()
+    var alone = link.Link(), expected = List<Datagram>()
     for sent in scripts[Int(sender)] {
       :arrives(at) = alone.carry(forecast, sent.at, sent.payload.size) else continue
       expected.push(Datagram { at, payload: sent.payload })

@@ -1,0 +1,51 @@
+// One direction of the live link, with the packets that are on their way.
+import ./call { Packet, Payload }
+import ./forecast { Forecast }
+import ./history { Sending, has_crossed_in_sight, replay }
+import ./link { Fate, Link }
+import ./route { Ms }
+
+pub type Lane {
+  link: Link = Link(),
+  in_flight: Deque<Packet> = Deque(),
+  sendings: ProofOnly<List<Sending>> = proof_only([]),
+  handed: ProofOnly<List<Packet>> = proof_only([]),
+}
+  // It carries just what a call would, and hands that over once, unchanged and in order.
+  claim @link == replay(@sendings).link
+  claim @handed + @in_flight.items() == replay(@sendings).crossed
+
+pub fn Lane.new() -> Lane {
+  claim result.sendings.size == 0
+
+  Lane {}
+}
+
+pub fn Lane.send(edit self, forecast: Forecast, sent: Ms, take payload: Payload) -> Fate {
+  claim identical(@sendings, old @sendings + [Sending { forecast, at: sent, payload: old payload }])
+  claim result == replay(@sendings).fates.last() and @handed == old @handed
+
+  fate = @link.carry(forecast, sent, payload.size)
+  @sendings = proof_only(@sendings + [Sending { forecast, at: sent, payload }])
+  if fate is :arrives(arrives) { @in_flight.push_back(Packet { sent, arrives, payload }) }
+  fate
+}
+
+pub fn Lane.next_arrival(self) -> Ms? { @in_flight.first()?.arrives }
+
+// Returns the next packet, if it has arrived by `now`.
+pub fn Lane.take_due(edit self, now: Int) -> Packet? {
+  claim identical(@sendings, old @sendings)
+  claim if result is some(packet) {
+    @handed == old @handed + [packet]
+      and packet.arrives <= now
+      and has_crossed_in_sight(packet, @sendings)
+  } else {
+    @handed == old @handed and every packet in @in_flight.items() { packet.arrives > now }
+  }
+
+  if (try @next_arrival()) > now { return none }
+  packet = @in_flight.pop_front() else panic("the lane has a first packet")
+  @handed = proof_only(@handed + [packet])
+  packet
+}
