@@ -192,6 +192,59 @@ test "a caller is told if its partner hangs up or falls silent, and the name can
   })
 }
 
+test "after its partner's BYE, a caller gets what was sent, and can wait out the voyage" {
+  with_relay(() => {
+    join_both("a")
+    expect send("a-ship", "SEND 0 hi\nBYE\n") == "SENT arrives=103\nBYE\n"
+    expect send("a-shore", "SEND 0 ho\nWAIT 100000\n")
+      == "SENT arrives=103\nPACKET sent=0 arrives=103 hi\nTIME 100000\n"
+  })
+}
+
+test "a new call gets nothing from an earlier one of the same name" {
+  with_relay(() => {
+    join_both("a")
+    expect send("a-ship", "SEND 0 hi\nBYE\n") == "SENT arrives=103\nBYE\n"
+    expect send("too-soon", "JOIN a ship\n").starts_with("ERROR seat_taken: ")
+    expect send("a-shore", "BYE\n") == "BYE\n"
+
+    expect send("new-shore", "JOIN a shore\nWAIT 5000\n") == ""
+    expect send("new-ship", "JOIN a ship\nSEND 0 ho\nBYE\n") == "{ready}SENT arrives=103\nBYE\n"
+    expect receive("new-shore") == "{ready}PACKET sent=0 arrives=103 ho\nTIME 5000\n"
+  })
+}
+
+// A wait also looks again each second, which would hide a missed wake from a more patient test.
+test "a waiting caller is answered as soon as its partner joins, sends or leaves" {
+  with_relay(() => {
+    expect write_bytes("shore", "JOIN a shore\nWAIT 5000\n", 50ms).bytes().is_empty()
+    for (command, answer) in [
+      ("JOIN a ship", ready),
+      ("SEND 0 hi", "PACKET sent=0 arrives=103 hi\n"),
+      ("BYE", "TIME 5000\n"),
+    ] {
+      _ = write_bytes("ship", "{command}\n", 50ms)
+      expect write_bytes("shore", "", 50ms).bytes() == answer.bytes
+    }
+  })
+}
+
+test "SEND waits while the partner has 16 MB unread, until it's read or both are jammed" {
+  is_read = each(true, false)
+  with_relay(satellites: samples.fixed_sky(["fast,0,50,1000000,20"]), () => {
+    join_both("a")
+    flood = "SEND 0 {"x".repeat(65_507)}\n".repeat(257)
+    expect send("a-ship", flood).count("SENT") == 256
+    if is_read {
+      expect send("a-shore", "NEXT 5000\n").starts_with("PACKET sent=0 arrives=21 xxx")
+      expect receive("a-ship") == "SENT arrives=155\n"
+    } else {
+      expect send("a-shore", flood).contains("ERROR jammed: ")
+      expect receive("a-ship").starts_with("ERROR jammed: ")
+    }
+  })
+}
+
 test "a caller that nobody joins gives up its seat, when it hangs up or after ten minutes" {
   hangs_up = each(true, false)
   with_relay(() => {
