@@ -54,10 +54,24 @@ pub spec fn Ship.is_clear(self, heading: Bearing, direction: Direction) -> Bool 
   every obstruction in @obstructions { not obstruction.hides(heading, direction) }
 }
 
+// How far apart two angles are, the shorter way round.
+spec fn gap(a: Int, b: Int) -> Int {
+  min((a - b).floor_mod(full_turn), (b - a).floor_mod(full_turn))
+}
+
+// Whether the line is no more than 2° above it, and either between its edges or within 2° of one.
+spec fn Obstruction.is_near(self, heading: Bearing, direction: Direction) -> Bool {
+  off_bow = direction.azimuth - heading
+  is_between_edges = @hides(heading, Direction { ..direction, elevation: @top })
+  direction.elevation <= @top + 200
+    and (is_between_edges or gap(off_bow, @from) <= 200 or gap(off_bow, @to) <= 200)
+}
+
 type Margin = Int where 0 <= it <= angles.grazing_margin
 
 fn Obstruction.is_within(self, margin: Margin, heading: Bearing, direction: Direction) -> Bool {
   claim if margin == 0 { result == @hides(heading, direction) }
+  claim if margin == angles.grazing_margin { result == @is_near(heading, direction) }
 
   width = if @from <= @to { @to - @from } else { @to + full_turn - @from }
   past_edge = (direction.azimuth - heading - @from + margin).floor_mod(full_turn)
@@ -73,5 +87,7 @@ pub fn Ship.blocker(self, heading: Bearing, direction: Direction) -> read Obstru
 }
 
 pub fn Ship.is_grazed(self, heading: Bearing, direction: Direction) -> Bool {
+  claim result == any part in @obstructions { part.is_near(heading, direction) }
+
   @obstructions.any(each => each.is_within(angles.grazing_margin, heading, direction))
 }

@@ -34,6 +34,15 @@ test "an obstruction may straddle the bow, or go all the way round" {
   for azimuth in 0..360 { expect rail.view(77.0, F64(azimuth), 8.0) == "rail" }
 }
 
+test "any one of several obstructions can be grazed, and of two that overlap the first is named" {
+  ship = ship_with(
+    `{"name": "mast", "from": 10, "to": 10, "top": 90}, {"name": "bridge", "from": 0, "to": 40, "top": 20}`
+  )
+  expect [10.0, 11.0, 41.0, 43.0].map(azimuth => ship.view(0.0, azimuth, 10.0)).join(" ")
+    == "mast bridge grazing clear"
+  expect ship.view(0.0, 11.0, 50.0) == "grazing" and ship_with("").view(0.0, 0.0, 10.0) == "clear"
+}
+
 test "an obstruction that's out of range or misspelled is refused" {
   expect ship_with(
     each(

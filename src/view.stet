@@ -51,6 +51,8 @@ pub spec fn View.is_open(self, vessel: Ship, heading: Bearing) -> Bool {
 }
 
 pub fn Sight.is_visible(self, vessel: Ship, heading: Bearing) -> Bool {
+  claim result == (@land is not :hidden(_) and vessel.is_clear(heading, @satellite.direction))
+
   @land is not :hidden(_) and vessel.blocker(heading, @satellite.direction) is none
 }
 
