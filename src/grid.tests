@@ -40,3 +40,16 @@ test "a damaged grid, or one that isn't in degrees and metres, is refused" {
   )
   expect parse(three_by_two.replace(good, bad)) fails Invalid { .. }
 }
+
+test "a grid of oblong cells may reach a pole or go round the Earth, and no further" {
+  (layout, fits) = each(
+    ("yllcorner 87\ndx 120\ndy 1", true),
+    ("yllcorner -90\ndx 120\ndy 1", true),
+    ("yllcorner 89\ndx 0.1\ndy 1", false),
+    ("yllcorner -92\ndx 120\ndy 1", false),
+    ("yllcorner 0\ndx 400\ndy 1", false),
+    ("yllcorner 0\ndx nan\ndy 1", false),
+  )
+  text = "ncols 3\nnrows 3\nxllcorner 0\n{layout}\n{"0 ".repeat(9)}"
+  if fits { expect parse(text) succeeds } else { expect parse(text) fails Invalid { .. } }
+}

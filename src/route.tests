@@ -45,6 +45,16 @@ test "a route that can't be sailed is refused" {
   expect route_of(["08:00:00Z,0,0,"]) fails Invalid { .. }
 }
 
+test "a ship can't be in two places at once, or go back in time, partway along its route" {
+  time = each("09:00:00Z", "08:59:59Z")
+  expect route_of([
+    "08:00:00Z,0,0,",
+    "09:00:00Z,1,0,",
+    "{time},2,0,",
+    "10:00:00Z,3,0,",
+  ]) fails Invalid { .. }
+}
+
 test "a voyage may last 100 days, and no longer" {
   start = "time,latitude,longitude,heading\n2027-01-01T00:00:00Z,0,0,\n"
   expect parse("{start}2027-04-11T00:00:00Z,1,1,\n").seconds == max_seconds

@@ -1,3 +1,5 @@
+import random
+
 const day_at_sea = """
   time,latitude,longitude,heading
   2027-06-14T08:00:00Z,0,0,
@@ -57,4 +59,37 @@ test "a table that contradicts itself or is out of range is refused" {
     "08:01:00Z,two words,0,10,100,40",
   )
   expect sky_of(["08:00:00Z,a,0,10,100,40", second_row]) fails Invalid { .. }
+}
+
+// A row's rate is different from every other's, so it shows which row placed a satellite.
+data PlainRow { name: Text, ms: Int, kbps: Int }
+
+test "the satellites at each second are those that a plain search of the table finds" (seed: u32) {
+  planned = route.parse(day_at_sea.replace("15T08:00:00", "14T08:04:30"))
+
+  // The table begins before the voyage, ends after it, and is in no order.
+  var rng = random.new(seed), rows = List<PlainRow>()
+  for name in ["a", "b"] {
+    var ms = -200_000 + 500 * rng.below(600)
+    while ms < 450_000 {
+      rows.push(PlainRow { name, ms, kbps: rows.size + 1 })
+      ms += [500, 1000, 59_000, 60_000, 130_000, 130_500][rng.below(6)]
+    }
+  }
+
+  var lines =
+    rows.map(row => "{planned.departure + row.ms * 1ms}, {row.name}, 0, 30, {row.kbps}, 40\n")
+  rng.shuffle(edit lines)
+  sky = parse("time,satellite,azimuth,elevation,kbps,delay_ms\n{lines.join("")}", planned, 130s)
+  for second in 0..planned.seconds {
+    var expected = List<Int>()
+    for i in 1..rows.size {
+      (from, to) = (rows[i - 1], rows[i])
+      if from.name == to.name and from.ms <= second * 1000 < to.ms <= from.ms + 130_000 {
+        expected.push(from.kbps)
+      }
+    }
+
+    expect sky.satellites_at(second).map(each => Int(each.service.kbps)) == expected
+  }
 }

@@ -50,6 +50,13 @@ test "a line that grazes a near hill can still be hidden by one behind it" {
     and by.longitude.is_near(0.0025 + 0.001 * F64(gap), 1e-6)
 }
 
+test "a line due north or south visits each cell of its column" {
+  (latitude, azimuth) = each((0.0, 0.0), (0.0025, 180.0))
+  wall = grid_of(0.0, -0.00025, 0.0005, 1, [0, 0, 900, 0, 0])
+  expect look(wall, latitude, 0.0, azimuth, 20.0) is :hidden(by)
+    and by.latitude.is_near(0.00125, 1e-9)
+}
+
 test "a far mountain sinks behind the curve of the Earth" {
   // At 111 km, the sea has fallen away by 970 m.
   expect look(grid_of(1.0, -0.05, 0.1, 1, [1000]), 0.0, 0.0, 0.0, 0.0) is :hidden(_)

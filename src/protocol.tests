@@ -1,0 +1,59 @@
+import random
+import ./samples
+
+fn field(line: Str, name: Str) -> Text? {
+  try line.words().filter_map(word => word.strip_prefix("{name}=")).first()
+}
+
+fn number(text: Str?) -> Int { text?.to_int() else panic("that isn't a number") }
+
+// Two satellites wander about the sky, and three parts of the ship stand anywhere.
+fn random_forecast(seed: Int) -> Forecast {
+  var rng = random.new(seed), table = "time,satellite,azimuth,elevation,kbps,delay_ms\n"
+  for name in ["a", "b"] {
+    for time in ["00:0{rng.below(4)}", "00:50", "01:{37 + rng.below(4)}"] {
+      table.add("2027-06-14T08:{time}Z,{name},{rng.below(360)},{3 + rng.below(20)},80,100\n")
+    }
+  }
+
+  parts = List.filled_by(3, i => {
+    "\{\"name\": \"part{i}\", \"from\": {rng.below(360)}, \"to\": {rng.below(360)}, \"top\": 40}"
+  })
+
+  vessel = `{"antenna_height_m": 20, "min_elevation": 5, "obstructions": [` + parts.join(",") + "]}"
+  Forecast(samples.fjord(table, vessel))
+}
+
+test "OUTAGES has the seconds when LOOK says the link is down, and numbers each unbroken run" {
+  forecast = random_forecast(each(0..20))
+
+  // Each second gets the number of its outage, or 0.
+  var looked = List<Int>(), runs = 0
+  for second in 0..100 {
+    is_down = look_lines(forecast, second * 1000).ends_with("LINK down\n")
+    if is_down and (looked.last() else 0) == 0 { runs += 1 }
+    looked.push(if is_down { runs } else { 0 })
+  }
+
+  answer = outage_lines(forecast)
+  var listed = List.filled(100, 0)
+  for line in answer.lines().filter(line => line.starts_with("OUTAGE ")) {
+    for second in number(field(line, "from")) / 1000..number(field(line, "until")) / 1000 {
+      listed[second] += number(line.words().get(1))
+    }
+  }
+
+  down_ms = 1000 * looked.count(run => run != 0)
+  expect listed == looked
+  expect answer.lines().last() == "END outages={runs} down_ms={down_ms} voyage_ms=100000"
+}
+
+test "every byte of a payload is read back from its PACKET line, even a space at either end" {
+  byte = u8(each(0..256))
+  payload: Payload = [byte, 'x', byte]
+  escaped = packet_line(Packet { sent: 1, arrives: 2, payload })
+    .trim_prefix("PACKET sent=1 arrives=2 ")
+    .trim_suffix("\n")
+  expect escaped.bytes.all(c => c is ' '..='~')
+  expect parse("SEND 1 {escaped}", 10) == :send(1, payload)
+}
