@@ -83,12 +83,21 @@ pub fn Caller.send(
   at: Ms,
   payload: Payload,
 ) -> Fate {
+  claim before Call.begin_send(_, side, time) { side == @side and time == at }
+  claim before Call.finish_send(_, side, _, bytes) { side == @side and bytes == payload }
+  claim if succeeds { last Call.finish_send returned fate and fate == result }
+
   @change(current => current.begin_send(@side, at))
   @wait_until_ready(edit connection, _ => false)
   @change(current => current.finish_send(@side, forecast, payload))
 }
 
 pub fn Caller.listen(self, edit connection: Connection, until: Ms) -> Packet? {
+  claim before Call.begin_listen(_, side, time) { side == @side and time == until }
+  claim if succeeds {
+    last Call.finish_listen(side: @side) returned answer and answer == result
+  }
+
   @change(current => current.begin_listen(@side, until))
   @wait_until_ready(edit connection, _ => false)
   @change(current => current.finish_listen(@side))

@@ -68,6 +68,18 @@ fn joined(caller: Caller?) -> read Caller { caller else fail Refusal.not_joined 
 
 // Returns whether a packet arrived in time.
 fn pass_on_next(edit connection: Connection, caller: Caller, until: Ms) -> Bool {
+  // The packet that's taken from the call is written, once, and no other is.
+  claim Caller.listen.calls.size <= 1
+  claim if succeeds { Connection.send.calls.size == 1 }
+  claim before Connection.send(_, line) {
+    last Caller.listen(until: until) returned answer
+      and if answer is some(packet) {
+        line == protocol.packet_line(packet).bytes
+      } else {
+        line == "TIME {until}\n".bytes
+      }
+  }
+
   packet = caller.listen(edit connection, until) else {
     connection.send("TIME {until}\n")
     return false
