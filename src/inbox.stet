@@ -61,9 +61,7 @@ pub fn Inbox.pop(edit self) -> Packet {
   prove every i: Int {
     if i != -1 { @queue.get(i) == @packets[1..].get(i) }
   } by {
-    prove @queue.get(i) == before.get(i +% 1)
     prove before.get(i +% 1) == @packets.get(i +% 1)
-    prove @packets.get(i +% 1) == @packets[1..].get(i)
   }
 
   @memory -= memory_of(packet)

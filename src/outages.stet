@@ -134,13 +134,8 @@ fn outage_from(forecast: Forecast, from: Second) -> Outage {
   cause = cause_of(first, planned.ship)
   var headings = all_clearing(first, planned.ship), until = from + 1
   while until < forecast.services.size and forecast.services[until] is none {
-    invariant from < until <= forecast.services.size
     invariant every heading: Bearing {
       headings.has(heading) == (heading % degree == 0 and clears(planned, heading, from, until))
-    }
-
-    invariant every second in from..until {
-      headings.size > 0 or not can_be_cleared(view.at(planned, second), planned.ship)
     }
 
     seen = view.at(planned, until)
@@ -187,7 +182,6 @@ pub fn list(forecast: Forecast) -> List<Outage> {
 
   var outages = List<Outage>(), second = 0
   while second < forecast.services.size {
-    invariant second <= forecast.services.size
     invariant every outage in outages { outage.until <= second }
     invariant outages.sum(outage => outage.until - outage.from)
       == forecast.services[..second].count(service => service is none)

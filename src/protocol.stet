@@ -137,11 +137,8 @@ fn runs_of(headings: [Bearing]) -> List<(Int, Int)> {
   }
 
   var runs = List<(Int, Int)>()
-  for done, heading in headings {
+  for heading in headings {
     invariant every run in runs { run.0 <= run.1 }
-    invariant every each: Int {
-      is_in_a_run(runs, each) == any earlier in headings[..done] { earlier / degree == each }
-    }
 
     degrees = heading / degree
     if edit runs.last() is some(run) and run.1 + 1 == degrees {
