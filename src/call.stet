@@ -11,6 +11,8 @@ import ./route { Ms }
 pub type Side = ship | shore
 
 pub fn Side.other(self) -> Side {
+  claim result != self
+
   if self is :ship { :shore } else { :ship }
 }
 

@@ -60,7 +60,7 @@ spec fn gap(a: Int, b: Int) -> Int {
 }
 
 // Whether the line is no more than 2° above it, and either between its edges or within 2° of one.
-spec fn Obstruction.is_near(self, heading: Bearing, direction: Direction) -> Bool {
+pub spec fn Obstruction.is_near(self, heading: Bearing, direction: Direction) -> Bool {
   off_bow = direction.azimuth - heading
   is_between_edges = @hides(heading, Direction { ..direction, elevation: @top })
   direction.elevation <= @top + 200

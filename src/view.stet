@@ -57,6 +57,10 @@ pub fn Sight.is_visible(self, vessel: Ship, heading: Bearing) -> Bool {
 }
 
 pub fn Sight.is_grazing(self, vessel: Ship, heading: Bearing) -> Bool {
+  claim result
+    == (@land is :grazing
+      or any part in vessel.obstructions { part.is_near(heading, @satellite.direction) })
+
   @land is :grazing or vessel.is_grazed(heading, @satellite.direction)
 }
 
