@@ -63,18 +63,41 @@ A call doesn't run in real time, so an hour can be played in a moment. Each call
 A refusal is `ERROR code: message`, and ends the connection.
 
 ## What's proved, and what's tested
-The relay looks at the sky once for each second of the voyage, and takes that to hold for the whole second. Given where the ship and the satellites are then, and which of them the land hides, these are proved:
+The relay looks at the sky once for each second of the voyage, and takes that to hold for the whole second. The proofs take as given where the ship and the satellites are then, and which of them the land hides or grazes. They don't rule out a crash.
 
-- A packet is only given an arrival time if some satellite is in sight at every moment from its sending to its arrival. Arrivals are later than the sending, and in order. An idle link with ten minutes of sight ahead never loses a packet.
-- Each heading that's found for an outage, including the suggested one, gives sight of a satellite at every second of it, past all of the ship's obstructions and the land.
-- The outages that are found cover exactly the seconds when no satellite is in sight.
+These are proved of the link:
+
+- A packet is only given an arrival time if some satellite is in sight at every moment from its sending to its arrival. Arrivals are later than the sending, and in order.
+- Each second has the rate and the delay of the best satellite in sight, with a quarter of its rate if it grazes the land or is within 2° of the ship.
+- A packet takes just the time that the rate, the delay and the packets ahead of it call for. It's only lost if sight is lost in that time, or if it would wait over 2 s for its turn.
+- A link is idle at first, and again within ten minutes of its latest packet. An idle link with ten minutes of sight ahead never loses a packet.
+
+Of the outages that are found:
+
+- They cover exactly the seconds when no satellite is in sight, in order and each second once. One is only split where its cause changes, its headings all stop serving, or a turn begins to help.
+- Each has the place where it begins, and a cause that's true at every second of it.
+- Its headings are exactly the whole degrees that give sight of a satellite at every second of it, past the land and all of the ship's obstructions. If it has none, no whole degree would clear even a second of it.
+- The suggested heading is the one of those that takes the smallest turn, and the ranges for `any_of` hold just those.
+
+Of a call:
+
+- A caller is handed only those of its partner's packets that were given an arrival time, with those times, once each, unchanged and in order. None is handed over before it's due, and a caller is never told that nothing came while one is due.
+- If two calls on one voyage have got through the same sends and waits, they've had the same fates and deliveries, whichever caller ran ahead.
+- Two callers never both have to wait, and nobody has to wait for a partner that has left. A call is only `jammed` if both are sending to a full inbox, and `partner_lost` only comes once all that the partner sent has been read.
+
+Of the live relay:
+
+- A datagram has the fate that it would have in a call that sent the same sizes at the same times. Nothing is sent on but the payloads that crossed, unchanged, and none before the relay's clock has reached its arrival time.
 
 These are only tested:
 
-- Reading the files, and the geometry that places the ship and the satellites and follows a sight line over the land. Sight lines are compared with a separate, slow calculation.
-- An outage's cause, that no heading which would clear it is left out, and the wording of the answers.
-- Rates and delays, and that each packet is handed to the right caller at its arrival time, once and unchanged, over TCP and UDP.
-- That the same timed traffic gets the same deliveries. Generated calls are played with the callers running at different speeds, and 32 calls are played at once on the built program.
+- Reading the files, and the geometry that places the ship and the satellites and follows a sight line over the land. Sight lines are compared with a separate, slow calculation, over square and oblong cells, near and far. Which satellites are up is compared with a plain search of the table.
+- Reading commands, and the wording of the answers. That includes the numbers and totals in `OUTAGES`, which are compared with `LOOK`, and whether a loss is called `outage` or `voyage_over`.
+- That calls are kept apart by name, that a waiting connection is woken, and that `WAIT` goes on until no more is due.
+- That a call is refused at the same point each time. Generated calls are played with the callers running at different speeds, and 32 calls are played at once on the built program.
+- That the live clock keeps real time, and that each datagram goes to the right socket once, in order and without delay. On a simulated network that's checked to the millisecond, with both sides sending at once.
+
+That a connection begins and finishes each command in turn is checked on every command, as the relay runs.
 
 ## The source
-In src/, route, grid, ship and sky read the four files. terrain and view work out what the antenna sees, forecast and outages do that for the whole voyage, and link decides each packet's fate. call has the rules of a call, exchange shares calls between connections, protocol and talk speak TCP, and live speaks UDP.
+In src/, route, grid, ship and sky read the four files. terrain and view work out what the antenna sees, forecast and outages do that for the whole voyage, and link decides each packet's fate. call has the rules of a call, inbox holds a caller's packets, and history says what each caller should be told, for the proofs. exchange shares calls between connections, and protocol and talk speak TCP. live speaks UDP, and has a lane for each direction.
