@@ -23,7 +23,7 @@
 - A packet gets the rate and the delay of the second in which it starts to be transmitted. One that would have to wait over 2 s for that is lost to congestion.
 - A packet that's lost on the way still takes its time on the transmitter.
 - `SEND` waits while the partner has 16 MB unread or in flight. If both callers wait like that, both are refused with `jammed`.
-- `SEND` is refused with `server_full` if the relay is nearly out of memory. That depends on the other calls, so it can end a call early, but it changes no answer.
+- `SEND` is refused with `server_full` if the relay is nearly out of memory. That depends on the other calls, so it can end a call early, but it changes no answer before that.
 - A caller that leaves without `BYE` is lost. Its partner still gets what it had sent, and is refused with `partner_lost` at the first answer that would have depended on more.
 - A side of a call can be taken only once. The call's name is free again when both callers have left.
 - A caller is disconnected after ten minutes of silence between commands, or of waiting for a partner to join. The relay takes 64 connections.
