@@ -262,6 +262,11 @@ pub fn Call.finish_listen(edit self, side: Side) -> Packet? fails CallError {
   :listening(until) = @seat(side).activity else panic("the caller has begun to listen")
   if not @is_settled(side, until) { fail :partner_lost }
 
+  // The inbox begins with the next packet that crossed. Saying so keeps the proof quick.
+  prove @seat(side).has_packets_of(@seat(side.other()))
+  prove @seat(side).inbox.packets.first()
+    == replay(@seat(side.other()).history.sendings).crossed.get(before.history.handed().size)
+
   edit seat = @seat(side)
   seat.clock = seat.earliest_send()
   seat.activity = :thinking
