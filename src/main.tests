@@ -245,6 +245,17 @@ test "SEND waits while the partner has 16 MB unread, until it's read or both are
   })
 }
 
+test "a caller that stops reading for nine minutes still gets all its packets" {
+  with_relay(satellites: samples.fixed_sky(["fast,0,50,1000000,20"]), () => {
+    join_both("a")
+    expect send("a-shore", "WAIT 5000\n") == ""
+    _ = send("a-ship", "SEND 0 {"x".repeat(65_507)}\n".repeat(4) + "BYE\n")
+    wait(9m)
+    heard = receive("a-shore")
+    expect heard.count("PACKET") == 4 and heard.ends_with("TIME 5000\n")
+  })
+}
+
 test "a caller that nobody joins gives up its seat, when it hangs up or after ten minutes" {
   hangs_up = each(true, false)
   with_relay(() => {

@@ -100,6 +100,24 @@ def longest_voyage_and_largest_packets():
         assert too_long[0].startswith("ERROR line_too_long")
 
 
+def script_sent_before_any_reading():
+    """README.md's `talk` does this. The script is the longest that a caller may send that way."""
+    lines = [f"SEND {at} {'x' * 240}\n" for at in range(0, 3_600_000, 14)]
+    script = f"JOIN a ship\n{''.join(lines)}BYE\n"
+    assert 62 << 20 < len(script) <= 64 << 20
+    with relay(EXAMPLE), socket.create_connection(("127.0.0.1", PORT), timeout=30) as ship:
+        heard = []
+        listen = "JOIN a shore\nWAIT 3600000\nBYE\n"
+        shore = threading.Thread(target=lambda: heard.extend(play(listen)[0]))
+        shore.start()
+        ship.sendall(script.encode())
+        answers = ship.makefile().read().splitlines()
+        shore.join()
+
+    assert len(answers) == len(lines) + 2 and answers[-1] == heard[-1] == "BYE"
+    assert len(heard) - 3 == sum(line.startswith("SENT") for line in answers) > 100_000
+
+
 def live_datagrams():
     flags = ["--live-listen", f"127.0.0.1:{PORT + 1}", "--live-shore", f"127.0.0.1:{PORT + 2}"]
     ship, shore = (socket.socket(type=socket.SOCK_DGRAM) for _ in range(2))
@@ -123,4 +141,5 @@ def live_datagrams():
 
 full_relay_on_the_example()
 longest_voyage_and_largest_packets()
+script_sent_before_any_reading()
 live_datagrams()
