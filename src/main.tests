@@ -1,4 +1,6 @@
 // These tests run the real main on a simulated network and clock.
+import net
+import random
 import tasks
 import server/scenarios {
   checkpoint, close, send_sigterm, wait, start, udp_connect_to, udp_listen_at, write_bytes,
@@ -253,6 +255,49 @@ test "a caller that stops reading for nine minutes still gets all its packets" {
     wait(9m)
     heard = receive("a-shore")
     expect heard.count("PACKET") == 4 and heard.ends_with("TIME 5000\n")
+  })
+}
+
+// Both the script and its answers are far more than the network holds.
+fn long_script(edit rng: random.Rng, side: Str) -> Text {
+  var script = "JOIN a {side}\n"
+  for at in 0..100_000 by 500 {
+    script.add(match rng.below(6) {
+      0 => "LOOK {at}\nOUTAGES\n"
+      1 => "NEXT {at}\n"
+      2 => "WAIT {at}\n"
+      else => "SEND {at} {"x".repeat(rng.below(8000))}\n"
+    })
+  }
+
+  script + "BYE\n"
+}
+
+// With a `pause`, it reads nothing until that long after it has sent the whole script.
+fn answers_to(script: Str, pause: Duration?) -> Text {
+  socket = net.connect("127.0.0.1", 8090)
+  if pause is some(time) {
+    _ = Net.write(socket, script)
+    _ = tasks.sleep(time)
+  }
+
+  var answers = List<u8>()
+  _ = tasks.all(
+    () => while Net.read(socket, edit answers, 1 << 16) is :ok(_) {},
+    () => if pause is none { _ = Net.write(socket, script) },
+  )
+  answers.utf8_lossy()
+}
+
+test "callers get the same answers however late they read them, within ten minutes" {
+  var rng = random.new(each(0..6))
+  scripts = ["ship", "shore"].map(side => long_script(edit rng, side))
+  pauses: List<Duration?> = [0s, rng.below(590) * 1s, none]
+  late = [pauses[rng.below(2)], pauses[rng.below(3)]]
+  with_relay(satellites: samples.fixed_sky(["fast,90,20,1000000,20"]), () => {
+    promptly = tasks.map(scripts, script => answers_to(script, none))
+    expect promptly.all(answers => answers.size > 200_000 and answers.ends_with("\nBYE\n"))
+    expect tasks.map_index(2, i => answers_to(scripts[i], late[i])) == promptly
   })
 }
 
