@@ -26,6 +26,6 @@
 - `SEND` is refused with `server_full` if the relay is nearly out of memory. That depends on the other calls, so it can end a call early, but it changes no answer before that.
 - A caller that leaves without `BYE` is lost. Its partner still gets what it had sent, and is refused with `partner_lost` at the first answer that would have depended on more.
 - A side of a call can be taken only once. The call's name is free again when both callers have left.
-- A caller is disconnected after ten minutes of silence between commands, or of waiting for a partner to join. The relay takes 64 connections.
+- A caller is disconnected after ten minutes of silence between commands, of leaving its answers unread once the network's buffers are full, or of waiting for a partner to join. The relay takes 64 connections.
 - Live replies go to the address that the ship last sent from. The live voyage runs once, and after its end every datagram is lost.
 - A live datagram is never handed over before its arrival time, but a busy machine may hand it over late.

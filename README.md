@@ -60,6 +60,8 @@ It's lines of text over TCP. Times are milliseconds since the departure.
 
 A call doesn't run in real time, so an hour can be played in a moment. Each caller has a clock, which `SEND`, `NEXT` and `WAIT` move forward, and can't name a time before it. `NEXT` stops the clock at the packet's arrival, so you can answer at that moment. The relay holds an answer back until nothing that your partner might still send could change it.
 
+A caller can send up to 64 MB of commands before it reads any answers. With more, it has to read as it goes. A long script is only taken in as the call proceeds, so run the two callers at the same time.
+
 A refusal is `ERROR code: message`, and ends the connection.
 
 ## What's proved, and what's tested
@@ -94,10 +96,11 @@ These are only tested:
 - Reading the files, and the geometry that places the ship and the satellites and follows a sight line over the land. Sight lines are compared with a separate, slow calculation, over square and oblong cells, near and far. Which satellites are up is compared with a plain search of the table.
 - Reading commands, and the wording of the answers. That includes the numbers and totals in `OUTAGES`, which are compared with `LOOK`, and whether a loss is called `outage` or `voyage_over`.
 - That calls are kept apart by name, that a waiting connection is woken, and that `WAIT` goes on until no more is due.
+- That a caller gets the same answers however late it reads them.
 - That a call is refused at the same point each time. Generated calls are played with the callers running at different speeds, and 32 calls are played at once on the built program.
 - That the live clock keeps real time, and that each datagram goes to the right socket once, in order and without delay. On a simulated network that's checked to the millisecond, with both sides sending at once.
 
 That a connection begins and finishes each command in turn is checked on every command, as the relay runs.
 
 ## The source
-In src/, route, grid, ship and sky read the four files. terrain and view work out what the antenna sees, forecast and outages do that for the whole voyage, and link decides each packet's fate. call has the rules of a call, inbox holds a caller's packets, and history says what each caller should be told, for the proofs. exchange shares calls between connections, and protocol and talk speak TCP. live speaks UDP, and has a lane for each direction.
+In src/, route, grid, ship and sky read the four files. terrain and view work out what the antenna sees, forecast and outages do that for the whole voyage, and link decides each packet's fate. call has the rules of a call, inbox holds a caller's packets, and history says what each caller should be told, for the proofs. exchange shares calls between connections, protocol and talk speak TCP, and outbox writes their answers. live speaks UDP, and has a lane for each direction.

@@ -5,6 +5,7 @@ import server/listener { Connection, EndReason }
 import ./call { Call, Packet, Payload, Side }
 import ./forecast { Forecast }
 import ./link { Fate }
+import ./outbox { Outbox }
 import ./route { Ms }
 
 pub const max_inbox_memory = 16 << 20
@@ -48,10 +49,15 @@ fn Caller.is_ready(self) -> Bool {
 
 // A caller may close its side of the connection as soon as it has sent its script, and still read
 // the answers. So a close doesn't end the wait, unless `give_up` says so.
-fn Caller.wait_until_ready(self, edit connection: Connection, give_up: fn(Bool) -> Bool) {
+fn Caller.wait_until_ready(
+  self,
+  edit connection: Connection,
+  edit answers: Outbox,
+  give_up: fn(Bool) -> Bool,
+) {
   while not @is_ready() {
     if listener.is_draining() { fail EndReason.draining }
-    connection.flush()
+    answers.flush(edit connection)
     result =
       connection.wait_for(call_changed.derive_from_text(@name), shutdown_poll, () => @is_ready())
     if give_up(result is :peer_closed and connection.buffered_size() == 0) { fail NoPartner {} }
@@ -60,7 +66,7 @@ fn Caller.wait_until_ready(self, edit connection: Connection, give_up: fn(Bool) 
 
 // Takes a seat, and waits for a partner to take the other. Once there is one, no wait needs a time
 // limit of its own, since a partner that falls silent is disconnected.
-pub fn join(edit connection: Connection, name: Str, side: Side) -> Caller {
+pub fn join(edit connection: Connection, edit answers: Outbox, name: Str, side: Side) -> Caller {
   shared_state.change(Calls, (exchange, tx) => {
     exchange.calls.get_or_insert(name, Call(max_inbox_memory)).begin_join(side)
     tx.wake_all(call_changed.derive_from_text(name))
@@ -70,6 +76,7 @@ pub fn join(edit connection: Connection, name: Str, side: Side) -> Caller {
   deadline = Clock.monotonic() + join_timeout
   caller.wait_until_ready(
     edit connection,
+    edit answers,
     has_hung_up => has_hung_up or Clock.monotonic() >= deadline,
   )
   caller.change(current => current.finish_join(side))
@@ -79,6 +86,7 @@ pub fn join(edit connection: Connection, name: Str, side: Side) -> Caller {
 pub fn Caller.send(
   self,
   edit connection: Connection,
+  edit answers: Outbox,
   forecast: Forecast,
   at: Ms,
   payload: Payload,
@@ -88,18 +96,23 @@ pub fn Caller.send(
   claim if succeeds { last Call.finish_send returned fate and fate == result }
 
   @change(current => current.begin_send(@side, at))
-  @wait_until_ready(edit connection, _ => false)
+  @wait_until_ready(edit connection, edit answers, _ => false)
   @change(current => current.finish_send(@side, forecast, payload))
 }
 
-pub fn Caller.listen(self, edit connection: Connection, until: Ms) -> Packet? {
+pub fn Caller.listen(
+  self,
+  edit connection: Connection,
+  edit answers: Outbox,
+  until: Ms,
+) -> Packet? {
   claim before Call.begin_listen(_, side, time) { side == @side and time == until }
   claim if succeeds {
     last Call.finish_listen(side: @side) returned answer and answer == result
   }
 
   @change(current => current.begin_listen(@side, until))
-  @wait_until_ready(edit connection, _ => false)
+  @wait_until_ready(edit connection, edit answers, _ => false)
   @change(current => current.finish_listen(@side))
 }
 

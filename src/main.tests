@@ -91,6 +91,13 @@ test "a line that can't be obeyed is refused, and ends the connection" {
   })
 }
 
+test "what came before a refused line is still answered" {
+  (line, refusal) = each(("HELLO", "bad_command"), ("x".repeat(200_000), "line_too_long"))
+  with_relay(() => {
+    expect send("planner", "LOOK 20000\n{line}\n").contains("LINK down\nERROR {refusal}: ")
+  })
+}
+
 test "a bad file is named, and the relay doesn't start" {
   with_relay(
     route: "time,latitude,longitude,heading\n2027-06-14T08:00:00Z,95,0,\n",
@@ -277,14 +284,16 @@ fn long_script(edit rng: random.Rng, side: Str) -> Text {
 fn answers_to(script: Str, pause: Duration?) -> Text {
   socket = net.connect("127.0.0.1", 8090)
   if pause is some(time) {
-    _ = Net.write(socket, script)
+    expect Net.write_counted(socket, script, 1h) == :sent(script.size)
     _ = tasks.sleep(time)
   }
 
   var answers = List<u8>()
   _ = tasks.all(
     () => while Net.read(socket, edit answers, 1 << 16) is :ok(_) {},
-    () => if pause is none { _ = Net.write(socket, script) },
+    () => if pause is none {
+      expect Net.write_counted(socket, script, 1h) == :sent(script.size)
+    },
   )
   answers.utf8_lossy()
 }

@@ -6,16 +6,26 @@ import server/listener { Connection, EndReason }
 import ./call { CallError }
 import ./exchange { Caller, NoPartner }
 import ./forecast { Forecast }
+import ./outbox { Outbox }
 import ./protocol { Refusal }
 import ./route { Ms }
 
+// How long a caller may go without sending a command, or without reading its answers.
+const patience = 10m
+
+// Reading ahead can take three times its size. Few callers need any, so that memory isn't set aside
+// for each connection. If it runs short, reading ahead stops early and new callers are refused.
 pub const options: listener.Options = listener.Options {
-  idle_timeout: 10m,
+  idle_timeout: patience,
+  write_timeout: patience,
   shutdown_timeout: 4s,
   max_connections: 64,
   files_per_connection: 0,
   memory_per_connection: exchange.max_inbox_memory + (1 << 20),
-  limits: tasks.Limits { cpu: :per_slice(10s), memory: 4 * exchange.max_inbox_memory },
+  limits: tasks.Limits {
+    cpu: :per_slice(10s),
+    memory: 4 * exchange.max_inbox_memory + 3 * outbox.max_read_ahead,
+  },
 }
 
 // What all connections read. `outage_lines` is worked out once, since a long voyage's takes
@@ -23,42 +33,50 @@ pub const options: listener.Options = listener.Options {
 pub data Briefing { forecast: Forecast, outage_lines: Text }
 
 pub fn handle_connection(edit connection: Connection, briefing: Briefing) {
-  answer_commands(edit connection, briefing) catch e {
+  var answers = Outbox()
+  answer_commands(edit connection, edit answers, briefing) catch e {
     refusal: Refusal = match e {
       Refusal(refusal) => refusal
       CallError(error) => protocol.refusal_for(error)
       NoPartner(_) => :no_partner
-      EndReason(reason) => fail reason
+      EndReason(reason) => {
+        answers.flush(edit connection)
+        connection.mark_idle()
+        fail reason
+      }
     }
 
-    connection.send(protocol.refusal_line(refusal))
+    answers.send(edit connection, protocol.refusal_line(refusal))
   }
+
+  answers.flush(edit connection)
 }
 
-fn answer_commands(edit connection: Connection, briefing: Briefing) {
+fn answer_commands(edit connection: Connection, edit answers: Outbox, briefing: Briefing) {
   forecast = briefing.forecast
   var caller: Caller? = none
   loop {
+    if not connection.buffered().has('\n') { answers.flush(edit connection) }
     connection.mark_idle()
     line = connection.read_line(protocol.max_line_size)
     match protocol.parse(line, forecast.length_ms()) {
-      :outages => connection.send(briefing.outage_lines)
-      :look(at) => connection.send(protocol.look_lines(forecast, at))
+      :outages => answers.send(edit connection, briefing.outage_lines)
+      :look(at) => answers.send(edit connection, protocol.look_lines(forecast, at))
       :join(name, side) => {
         if caller is not none { fail Refusal.already_joined }
-        caller = exchange.join(edit connection, name, side)
-        connection.send("READY voyage_ms={forecast.length_ms()}\n")
+        caller = exchange.join(edit connection, edit answers, name, side)
+        answers.send(edit connection, "READY voyage_ms={forecast.length_ms()}\n")
       }
       :send(at, payload) => {
         if not config.has_memory_for_growth() { fail Refusal.server_full }
-        fate = joined(caller).send(edit connection, forecast, at, payload)
-        connection.send("{protocol.fate_text(fate)}\n")
+        fate = joined(caller).send(edit connection, edit answers, forecast, at, payload)
+        answers.send(edit connection, "{protocol.fate_text(fate)}\n")
       }
-      :next(until) => _ = pass_on_next(edit connection, joined(caller), until)
-      :wait(until) => while pass_on_next(edit connection, joined(caller), until) {}
+      :next(until) => _ = pass_on_next(edit connection, edit answers, joined(caller), until)
+      :wait(until) => while pass_on_next(edit connection, edit answers, joined(caller), until) {}
       :bye => {
         if take caller is some(leaving) { leaving.say_goodbye() }
-        return connection.send("BYE\n")
+        return answers.send(edit connection, "BYE\n")
       }
     }
   }
@@ -67,11 +85,16 @@ fn answer_commands(edit connection: Connection, briefing: Briefing) {
 fn joined(caller: Caller?) -> read Caller { caller else fail Refusal.not_joined }
 
 // Returns whether a packet arrived in time.
-fn pass_on_next(edit connection: Connection, caller: Caller, until: Ms) -> Bool {
+fn pass_on_next(
+  edit connection: Connection,
+  edit answers: Outbox,
+  caller: Caller,
+  until: Ms,
+) -> Bool {
   // The packet that's taken from the call is written, once, and no other is.
   claim Caller.listen.calls.size <= 1
-  claim if succeeds { Connection.send.calls.size == 1 }
-  claim before Connection.send(_, line) {
+  claim if succeeds { Outbox.send.calls.size == 1 }
+  claim before Outbox.send(_, _, line) {
     last Caller.listen(until: until) returned answer
       and if answer is some(packet) {
         line == protocol.packet_line(packet).bytes
@@ -80,12 +103,12 @@ fn pass_on_next(edit connection: Connection, caller: Caller, until: Ms) -> Bool 
       }
   }
 
-  packet = caller.listen(edit connection, until) else {
-    connection.send("TIME {until}\n")
+  packet = caller.listen(edit connection, edit answers, until) else {
+    answers.send(edit connection, "TIME {until}\n")
     return false
   }
 
-  connection.send(protocol.packet_line(packet))
+  answers.send(edit connection, protocol.packet_line(packet))
   true
 }
 
