@@ -139,7 +139,25 @@ def live_datagrams():
             assert time.monotonic() - start >= least_seconds
 
 
+def live_datagrams_while_nobody_reads_the_journal():
+    flags = ["--live-listen", f"127.0.0.1:{PORT + 1}", "--live-shore", f"127.0.0.1:{PORT + 2}"]
+    ship, shore = (socket.socket(type=socket.SOCK_DGRAM) for _ in range(2))
+    with ship, shore, relay(EXAMPLE, *flags, "--live-from", "300000") as process:
+        ship.connect(("127.0.0.1", PORT + 1))
+        shore.bind(("127.0.0.1", PORT + 2))
+        shore.settimeout(3)  # Each round crosses in 0.1 s.
+
+        # Their lines are more than a pipe holds.
+        for _ in range(40):
+            for _ in range(100):
+                ship.send(b"x")
+            assert all(shore.recv(9) == b"x" for _ in range(100))
+
+        assert all(" size=1 SENT " in process.stdout.readline() for _ in range(4000))
+
+
 full_relay_on_the_example()
 longest_voyage_and_largest_packets()
 script_sent_before_any_reading()
 live_datagrams()
+live_datagrams_while_nobody_reads_the_journal()
