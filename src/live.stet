@@ -90,6 +90,10 @@ pub fn relay(sockets: Sockets, forecast: Forecast, start: Ms) {
       and packet.arrives <= now
   }
 
+  // Nothing here writes to standard output, whose reader could hold the datagrams up.
+  claim never uses Console
+  claim never uses Stdout
+
   :datagram(first, ship_address) = receive(sockets.ship) else return
   var passage = Passage { departure: Clock.monotonic() - start * 1ms, ship_address }
   passage.accept(forecast, :ship, first)
