@@ -28,4 +28,5 @@
 - A side of a call can be taken only once. The call's name is free again when both callers have left.
 - A caller is disconnected after ten minutes of silence between commands, of leaving its answers unread once the network's buffers are full, or of waiting for a partner to join. The relay takes 64 connections.
 - Live replies go to the address that the ship last sent from. The live voyage runs once, and after its end every datagram is lost.
+- Live datagrams never wait for the relay's output to be read. Once 16 MB of lines are waiting, further ones are replaced by `skipped lines=N`.
 - A live datagram is never handed over before its arrival time, but a busy machine may hand it over late.

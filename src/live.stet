@@ -7,6 +7,7 @@ import settings
 import tasks
 import ./call { Payload, Side }
 import ./forecast { Forecast }
+import ./journal
 import ./lane { Lane }
 import ./link
 import ./protocol
@@ -35,7 +36,7 @@ fn Passage.accept(edit self, forecast: Forecast, sender: Side, take payload: Pay
   sent: Ms = min(@now_ms(), forecast.length_ms())
   size = payload.size
   fate = @lanes[Int(sender)].send(forecast, sent, payload)
-  Console.print("{sender.name} at={sent} size={size} {protocol.fate_text(fate)}")
+  journal.add("{sender.name} at={sent} size={size} {protocol.fate_text(fate)}")
 }
 
 fn Passage.hand_over(self, sockets: Sockets, receiver: Side, payload: [u8]) {

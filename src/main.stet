@@ -7,6 +7,7 @@ import server/config
 import server/listener
 import ./exchange { Calls }
 import ./forecast { Forecast }
+import ./journal
 import ./live
 import ./protocol
 import ./route { Ms }
@@ -32,6 +33,14 @@ fn open_live_sockets(options: Options) -> live.Sockets? {
   fail config.exit_error(2, "--live-listen and --live-shore have to be given together")
 }
 
+fn relay_live(sockets: live.Sockets, forecast: Forecast, start: Ms) {
+  live.relay(sockets, forecast, start)
+  if not tasks.is_canceled() {
+    Log.line("a UDP socket failed")
+    tasks.quit(1)
+  }
+}
+
 fn main() {
   options = cli.read<Options>("fjordlink")
   forecast = Forecast(voyage.load(options.voyage.path(), options.max_gap))
@@ -50,11 +59,10 @@ fn main() {
       connection => talk.handle_connection(edit connection, briefing),
       talk.send_goodbye,
       background: () => if live_sockets is some(sockets) {
-        live.relay(sockets, briefing.forecast, options.live_from)
-        if not tasks.is_canceled() {
-          Log.line("a UDP socket failed")
-          tasks.quit(1)
-        }
+        _ = tasks.all(
+          () => relay_live(sockets, briefing.forecast, options.live_from),
+          journal.print_lines,
+        )
       },
     )
     if not has_listened { tasks.quit(1) }

@@ -153,7 +153,9 @@ def live_datagrams_while_nobody_reads_the_journal():
                 ship.send(b"x")
             assert all(shore.recv(9) == b"x" for _ in range(100))
 
-        assert all(" size=1 SENT " in process.stdout.readline() for _ in range(4000))
+        process.terminate()
+        assert process.stdout.read().count(" size=1 SENT ") == 4000
+        process.wait(20)
 
 
 full_relay_on_the_example()
