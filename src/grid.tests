@@ -24,6 +24,10 @@ test "a grid may give its first cell's middle, have oblong cells, and mark the s
   expect grid.height_m(0, 0) == 0.0 and grid.height_m(1, 0) == 5.0
 }
 
+test "a grid may begin with a byte-order mark" {
+  expect parse("\u{feff}{three_by_two}").peak_m == 40.0
+}
+
 test "a damaged grid, or one that isn't in degrees and metres, is refused" {
   (good, bad) = each(
     ("ncols 3\n", ""),
