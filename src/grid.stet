@@ -3,6 +3,7 @@ import ./input { Invalid }
 import ./sphere { Point }
 
 const max_height_m = 9000.0  // Nothing on the Earth is higher, so such a grid isn't in metres.
+const byte_order_mark = "\u{feff}"
 
 const header_keys: List<Text> = [
   "ncols", "nrows", "xllcorner", "yllcorner", "xllcenter", "yllcenter", "cellsize", "dx", "dy",
@@ -100,7 +101,7 @@ fn Grid.fits_on_earth(self) -> Bool {
 }
 
 pub fn parse(text: Str) -> Grid fails Invalid {
-  (header, body) = split_header(text)
+  (header, body) = split_header(text.trim_prefix(byte_order_mark))
   (columns, rows) = (header.count("ncols"), header.count("nrows"))
   (cell_width, cell_height) = (header.cell_size("dx"), header.cell_size("dy"))
   south_west = Point {
