@@ -33,6 +33,8 @@ type Passage {
 fn Passage.now_ms(self) -> Int { (Clock.monotonic() - @departure).ms() }
 
 fn Passage.accept(edit self, forecast: Forecast, sender: Side, take payload: Payload) {
+  claim before Lane.send(_, _, _, bytes) { bytes == old payload }
+
   sent: Ms = min(@now_ms(), forecast.length_ms())
   size = payload.size
   fate = @lanes[Int(sender)].send(forecast, sent, payload)
@@ -40,6 +42,10 @@ fn Passage.accept(edit self, forecast: Forecast, sender: Side, take payload: Pay
 }
 
 fn Passage.hand_over(self, sockets: Sockets, receiver: Side, payload: [u8]) {
+  claim never uses Udp except [Udp.reply, Udp.write]
+  claim before Udp.reply(_, _, bytes) { receiver is :ship and bytes == payload }
+  claim before Udp.write(_, bytes) { receiver is :shore and bytes == payload }
+
   is_sent = match receiver {
     :ship => Udp.reply(sockets.ship, @ship_address, payload) is :sent
 
