@@ -310,6 +310,20 @@ test "callers get the same answers however late they read them, within ten minut
   })
 }
 
+test "a caller may wait for an hour for a partner that's slow but not silent" {
+  with_relay(() => {
+    join_both("a")
+    expect send("a-shore", "NEXT 9000\n") == ""
+    for at in 0..7 {
+      wait(9m)
+      expect send("a-ship", "WAIT {at}\n") == "TIME {at}\n"
+    }
+
+    _ = send("a-ship", "BYE\n")
+    expect receive("a-shore") == "TIME 9000\n" and send("a-shore", "BYE\n") == "BYE\n"
+  })
+}
+
 test "a caller that nobody joins gives up its seat, when it hangs up or after ten minutes" {
   hangs_up = each(true, false)
   with_relay(() => {
