@@ -24,7 +24,7 @@ Now make a call, with one packet before that outage and one during it:
 The ship is told `SENT arrives=300041` and `LOST outage`. The shore gets `PACKET sent=300000 arrives=300041 hello`.
 
 ## Trying your own software
-Software that speaks UDP needs no changes. Point the ship's program at `--live-listen`, and give the shore's server as `--live-shore`:
+Software that speaks UDP, from one socket on the ship to one port on shore, needs no changes. Point the ship's program at `--live-listen`, and give the shore's server as `--live-shore`:
 
     tmp/main --voyage example/fjord --listen 127.0.0.1:7400 \
       --live-listen 127.0.0.1:7401 --live-shore 127.0.0.1:9000 --live-from 1190000
@@ -43,7 +43,7 @@ A voyage is a folder of four files, like example/fjord. Angles are in degrees, a
 | ship.json | The antenna's height above the sea, the lowest elevation that it can use, and the obstructions. Each runs clockwise from `from` to `to`, counted from the bow, and up to the elevation `top`. |
 | satellites.csv | `time,satellite,azimuth,elevation,kbps,delay_ms`, as seen from the ship, with azimuths from true north. A satellite moves steadily from one row to its next, with the first row's rate and one-way delay. It's absent between rows that are more than `--max-gap` apart, which is 10m unless you set it. |
 
-The link uses the fastest satellite in sight. One whose sight line passes within 2° of the land or the ship gives a quarter of its rate.
+The link uses the fastest satellite in sight. One gives a quarter of its rate if its sight line passes within 2° above the land, or within 2° above or beside a part of the ship. Passing beside a cliff doesn't slow it.
 
 ## The protocol
 It's lines of text over TCP. Times are milliseconds since the departure.
@@ -65,7 +65,7 @@ A caller can send up to 64 MB of commands before it reads any answers. With more
 A refusal is `ERROR code: message`, and ends the connection.
 
 ## What's proved, and what's tested
-The relay looks at the sky once for each second of the voyage, and takes that to hold for the whole second. The proofs take as given where the ship and the satellites are then, and which of them the land hides or grazes. They don't rule out a crash.
+The relay looks at the sky once for each second of the voyage, and takes that to hold for the whole second. So "in sight" below means at the start of that second, and a packet can cross for up to a second after the last satellite has really gone. The proofs take as given where the ship and the satellites are then, and which of them the land hides or grazes. They don't rule out a crash.
 
 These are proved of the link:
 
@@ -96,9 +96,9 @@ These are only tested:
 - Reading the files, and the geometry that places the ship and the satellites and follows a sight line over the land. Sight lines are compared with a separate, slow calculation, over square and oblong cells, near and far. Which satellites are up is compared with a plain search of the table.
 - Reading commands, and the wording of the answers. That includes the numbers and totals in `OUTAGES`, which are compared with `LOOK`, and whether a loss is called `outage` or `voyage_over`.
 - That calls are kept apart by name, that a waiting connection is woken, and that `WAIT` goes on until no more is due.
-- That a caller gets the same answers however late it reads them.
+- That answers are written out whole and in order, and are the same however late a caller reads them.
 - That a call is refused at the same point each time. Generated calls are played with the callers running at different speeds, and 32 calls are played at once on the built program.
-- That the live clock keeps real time, and that each datagram goes to the right socket once, in order and without delay. On a simulated network that's checked to the millisecond, with both sides sending at once.
+- That the live clock keeps real time, and that each datagram is read whole and goes to the right socket once, in order and without delay. On a simulated network that's checked to the millisecond, with both sides sending at once.
 
 That a connection begins and finishes each command in turn is checked on every command, as the relay runs.
 
