@@ -158,8 +158,27 @@ def live_datagrams_while_nobody_reads_the_journal():
         process.wait(20)
 
 
+def last_lines_at_shutdown():
+    flags = ["--live-listen", f"127.0.0.1:{PORT + 1}", "--live-shore", f"127.0.0.1:{PORT + 2}"]
+    ship = socket.socket(type=socket.SOCK_DGRAM)
+    with ship, relay(EXAMPLE, *flags, "--live-from", "1300000") as process:
+        ship.connect(("127.0.0.1", PORT + 1))
+        for _ in range(5000):
+            ship.send(b"x")
+            time.sleep(0.0005)
+
+        time.sleep(0.5)
+        process.terminate()
+        time.sleep(0.2)  # By now the relay has stopped, with most of its lines still to print.
+        lines = process.stdout.read().splitlines()
+        process.wait(20)
+
+    assert len(lines) == 5000 and all(line.endswith(" LOST outage") for line in lines)
+
+
 full_relay_on_the_example()
 longest_voyage_and_largest_packets()
 script_sent_before_any_reading()
 live_datagrams()
 live_datagrams_while_nobody_reads_the_journal()
+last_lines_at_shutdown()
