@@ -12,6 +12,8 @@ with scenarios
 fn with_relay(
   route: Str = samples.route_csv,
   satellites: Str = samples.satellites_csv,
+  vessel: Str = samples.ship_json,
+  terrain: Str = samples.terrain_asc,
   autostart: Bool = true,
   flags: [Str] = [],
   scene: fn(),
@@ -23,8 +25,8 @@ fn with_relay(
     files: [
       ("trip/route.csv", route),
       ("trip/satellites.csv", satellites),
-      ("trip/ship.json", samples.ship_json),
-      ("trip/terrain.asc", samples.terrain_asc),
+      ("trip/ship.json", vessel),
+      ("trip/terrain.asc", terrain),
     ],
     scene,
   )
@@ -107,6 +109,54 @@ test "a bad file is named, and the relay doesn't start" {
       expect outcome.exit_code == 2 and outcome.stderr.contains("route.csv")
     },
   )
+}
+
+const example_route: Str = embed "../example/fjord/route.csv"
+const example_satellites: Str = embed "../example/fjord/satellites.csv"
+const example_ship: Str = embed "../example/fjord/ship.json"
+const example_terrain: Str = embed "../example/fjord/terrain.asc"
+
+fn with_example(
+  route: Str = example_route,
+  terrain: Str = example_terrain,
+  flags: [Str] = [],
+  scene: fn(),
+) {
+  with_relay(route, example_satellites, example_ship, terrain, flags: flags, scene)
+}
+
+// Returns the warnings that the relay has written to standard error since it was started.
+fn warnings() -> List<Text> {
+  scenarios.Checkpoint {}.log_lines().filter(line => line.contains("warning"))
+}
+
+fn off_grid_warning(counts: Str) -> Text {
+  "warning: off the terrain grid for {counts}; that is taken as open sea"
+}
+
+test "the example gives no warning, however its grid's longitude is written" {
+  corner = each("xllcorner 15.0", "xllcorner -345.0")
+  with_example(terrain: example_terrain.replace("xllcorner 15.0", corner), () => {
+    expect warnings().is_empty()
+    expect send("planner", "OUTAGES\n").contains(" down_ms=1527000 ")
+  })
+}
+
+test "a route with its latitudes and longitudes swapped gives a warning, and is open sea" {
+  with_example(route: example_route.replace("latitude,longitude", "longitude,latitude"), () => {
+    expect warnings() == [off_grid_warning("3600 of 3600 seconds, first at 0")]
+    expect send("planner", "OUTAGES\n")
+      .ends_with("END outages=3 down_ms=497000 voyage_ms=3600000\n")
+  })
+}
+
+test "a route that's off the grid once or twice gives one warning" {
+  (first_latitude, counts) = each(
+    ("78.002", "946 of 3600 seconds, first at 2654000"),
+    ("77.993", "1057 of 3600 seconds, first at 0"),
+  )
+  route = example_route.replace("78.13", "78.21").replace("78.002", first_latitude)
+  with_example(route: route, () => { expect warnings() == [off_grid_warning(counts)] })
 }
 
 test "a shutdown doesn't wait for an idle caller" {
