@@ -159,6 +159,39 @@ test "a route that's off the grid once or twice gives one warning" {
   with_example(route: route, () => { expect warnings() == [off_grid_warning(counts)] })
 }
 
+fn degrees(hundredths: Int) -> Text { (F64(hundredths) / 100.0).to_fixed(2) }
+
+// Places are in hundredths of a degree. The route has a waypoint at each second, which is a whole
+// number of half cells from the grid's corner. So many are on an edge, which is part of the grid.
+test "the planner is told of exactly the seconds that begin off the grid" (seed: u32) {
+  var rng = random.new(seed)
+  (columns, rows) = (1 + rng.below(4), 1 + rng.below(4))
+  (half_width, half_height) = (1 + rng.below(9), 1 + rng.below(9))
+  south = rng.below(17_000) - 8500
+  west = [17_990, -18_010, -10, 35_990, -35_990, rng.below(72_000) - 36_000][rng.below(6)]
+  terrain = "ncols {columns}\nnrows {rows}\nxllcorner {degrees(west)}\nyllcorner {degrees(south)}\n"
+    + "dx {degrees(2 * half_width)}\ndy {degrees(2 * half_height)}\nnodata_value -1\n"
+    + List.filled_by(columns * rows, _ => ["-1 ", "0 ", "50 "][rng.below(3)]).join("")
+
+  seconds = 1 + rng.below(20)
+  margin = rng.below(3)
+  var route = "time,latitude,longitude,heading\n", off = List<Int>()
+  for second in 0..=seconds {
+    east = rng.below(2 * (columns + margin) + 1) - margin
+    north = rng.below(2 * (rows + margin) + 1) - margin
+    latitude = south + north * half_height
+    longitude = (west + east * half_width + 18_000).floor_mod(36_000) - 18_000
+    route.add("2027-06-14T08:00:{second.zero_pad(2)}Z,{degrees(latitude)},{degrees(longitude)},0\n")
+    is_on = 0 <= east <= 2 * columns and 0 <= north <= 2 * rows
+    if second < seconds and not is_on { off.push(second) }
+  }
+
+  with_relay(route: route, terrain: terrain, () => {
+    expect warnings() == off.first_items(1)
+      .map(first => off_grid_warning("{off.size} of {seconds} seconds, first at {first * 1000}"))
+  })
+}
+
 test "a shutdown doesn't wait for an idle caller" {
   with_relay(() => {
     _ = send("planner", "LOOK 0\n")
