@@ -1,7 +1,6 @@
 # Notes
 
 ## Open questions
-- Should a route that never touches the terrain grid be refused? It's taken as open sea, with no warning. With its latitude and longitude swapped, the example has 497 s of outages instead of 1,527 s. Cells with no data are sea too, even if they're a gap in the survey of a cliff.
 - Should the live relay serve several sockets on the ship? If two send, both replies go to the one that sent last, and any stranger's datagram draws the replies to itself. That breaks rule 5 unless the ship has just one socket. A socket toward the shore for each would mend it, but the shore would then see a restarted program as a new caller.
 
 ## Rules that must always hold
@@ -18,6 +17,7 @@ The relay looks at the sky once a second. In these rules, a satellite is "hidden
 - A satellite gives a quarter of its rate within 2° of a part of the ship, or within 2° above the land. Passing beside a cliff doesn't slow the link.
 - Sight is decided with angles rounded to 0.01°.
 - A terrain cell is a block with a flat top. If the grid is so coarse that the ship's own cell is higher than its antenna, that's an outage caused by terrain.
+- A ship that's exactly on the terrain grid's edge is on the grid. One that's on it gets no warning, even if its sight lines leave the grid.
 - The Earth is a sphere. Refraction, weather, and the ship's roll and pitch are left out.
 - An obstruction's edges are part of it. A satellite at exactly `min_elevation` can be used.
 - If the land hides some satellites and the ship hides the rest, the cause is the part of the ship that hides the highest of the rest. If several parts hide it, the first in ship.json is named.

@@ -43,6 +43,10 @@ A voyage is a folder of four files, like example/fjord. Angles are in degrees, a
 | ship.json | The antenna's height above the sea, the lowest elevation that it can use, and the obstructions. Each runs clockwise from `from` to `to`, counted from the bow, and up to the elevation `top`. |
 | satellites.csv | `time,satellite,azimuth,elevation,kbps,delay_ms`, as seen from the ship, with azimuths from true north. A satellite moves steadily from one row to its next, with the first row's rate and one-way delay. It's absent between rows that are more than `--max-gap` apart, which is 10m unless you set it. |
 
+If the ship is outside the terrain grid at the start of any second, the relay writes one line to standard error before it listens, and then runs as usual. A cell with no data is on the grid. The time is in milliseconds since the departure:
+
+    warning: off the terrain grid for 946 of 3600 seconds, first at 2654000; that is taken as open sea
+
 The link uses the fastest satellite in sight. One gives a quarter of its rate if its sight line passes within 2° above the land, or within 2° above or beside a part of the ship. Passing beside a cliff doesn't slow it.
 
 ## The protocol
@@ -94,6 +98,7 @@ Of the live relay:
 These are only tested:
 
 - Reading the files, and the geometry that places the ship and the satellites and follows a sight line over the land. Sight lines are compared with a separate, slow calculation, over square and oblong cells, near and far. Which satellites are up is compared with a plain search of the table.
+- The warning about the grid. It's compared with a count in whole numbers, on drawn routes and grids.
 - Reading commands, and the wording of the answers. That includes the numbers and totals in `OUTAGES`, which are compared with `LOOK`, and whether a loss is called `outage` or `voyage_over`.
 - That calls are kept apart by name, that a waiting connection is woken, and that `WAIT` goes on until no more is due.
 - That answers are written out whole and in order, and are the same however late a caller reads them.

@@ -5,6 +5,9 @@ import ./sphere { Point }
 const max_height_m = 9000.0  // Nothing on the Earth is higher, so such a grid isn't in metres.
 const byte_order_mark = "\u{feff}"
 
+// In degrees, and about 0.1 mm. Rounding moves a ship that's on the grid's edge by less than this.
+const edge_width = 1e-9
+
 const header_keys: List<Text> = [
   "ncols", "nrows", "xllcorner", "yllcorner", "xllcenter", "yllcenter", "cellsize", "dx", "dy",
   "nodata_value",
@@ -31,6 +34,14 @@ pub fn Grid.middle_of(self, column: Int, row: Int) -> Point {
     latitude: @south_west.latitude + (F64(row) + 0.5) * @cell_height,
     longitude: sphere.within_half_turn(longitude),
   }
+}
+
+// The edges are part of the grid. Longitudes repeat, so its corner may be a whole turn away.
+pub fn Grid.covers(self, point: Point) -> Bool {
+  north = point.latitude - @south_west.latitude
+  east = (point.longitude - @south_west.longitude + edge_width).floor_mod(360.0) - edge_width
+  -edge_width <= north <= F64(@rows) * @cell_height + edge_width
+    and east <= F64(@columns) * @cell_width + edge_width
 }
 
 type Header { values: Map<Text, F64> = Map() }

@@ -12,7 +12,7 @@ import ./live
 import ./protocol
 import ./route { Ms }
 import ./talk
-import ./voyage
+import ./voyage { Voyage }
 
 // Gives two callers the satellite link that a ship would have along its route.
 data Options is cli.Cli {
@@ -22,6 +22,13 @@ data Options is cli.Cli {
   live_listen: net.Address?,  // where the ship's own software sends its UDP datagrams
   live_shore: settings.Peer?,  // the UDP server on shore that those are meant for
   live_from: Ms = 0,  // the millisecond of the voyage at which the first of them is sent
+}
+
+fn warn_if_off_grid(planned: Voyage) {
+  off = planned.off_grid() else return
+  Log.line(
+    "warning: off the terrain grid for {off.seconds} of {planned.route.seconds} seconds, first at {off.first * 1000}; that is taken as open sea"
+  )
 }
 
 fn open_live_sockets(options: Options) -> live.Sockets? {
@@ -48,6 +55,7 @@ fn main() {
     fail config.exit_error(2, "--live-from has to be before the end of the voyage")
   }
 
+  warn_if_off_grid(forecast.voyage)
   briefing = talk.Briefing { outage_lines: protocol.outage_lines(forecast), forecast }
   live_sockets = open_live_sockets(options)
   with Calls = exchange.new() {

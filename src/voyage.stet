@@ -1,13 +1,25 @@
 // All that the planner supplies, read from one folder.
 import io
+import parallel
 import server/config
 import ./grid { Grid }
 import ./input { Invalid }
-import ./route { Route }
+import ./route { Route, Second }
 import ./ship { Ship }
 import ./sky { Sky }
 
 pub data Voyage { route: Route, ship: Ship, sky: Sky, terrain: Grid }
+
+// How many seconds begin with the ship outside the terrain grid, and which is the first of them.
+pub data OffGrid { seconds: Size, first: Second }
+
+pub fn Voyage.off_grid(self) -> OffGrid? {
+  is_off = parallel.filled_by(
+    @route.seconds,
+    second => not @terrain.covers(@route.fix_at(second).position),
+  )
+  OffGrid { seconds: is_off.count(each => each), first: try is_off.find(true) }
+}
 
 fn read_file<T: Owned>(file: Path, parse: fn(Str) -> T fails Invalid) -> T {
   text = io.read_text(file) catch e { fail config.exit_error(2, "{e}") }

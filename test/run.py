@@ -8,9 +8,9 @@ LARGEST = 65507
 
 
 @contextlib.contextmanager
-def relay(voyage, *flags):
+def relay(voyage, *flags, stderr=None):
     command = [os.environ["PROGRAM"], "--voyage", voyage, "--listen", f"127.0.0.1:{PORT}", *flags]
-    process = subprocess.Popen(command, stdout=subprocess.PIPE, text=True)
+    process = subprocess.Popen(command, stdout=subprocess.PIPE, stderr=stderr, text=True)
     try:
         assert process.stdout.readline().startswith("listening on")
         yield process
@@ -84,7 +84,13 @@ def longest_voyage_and_largest_packets():
     payload = "x" * LARGEST
     flood = "".join(f"SEND {at} {payload}\n" for at in range(400))
     escaped = "%00" * LARGEST
-    with relay(voyage, "--max-gap", "2400h"):
+    log = pathlib.Path("log")
+    with log.open("w") as stderr, relay(voyage, "--max-gap", "2400h", stderr=stderr):
+        assert log.read_text().splitlines()[0] == (
+            "warning: off the terrain grid for 8640000 of 8640000 seconds, first at 0;"
+            " that is taken as open sea"
+        )
+
         _, shore = play(
             f"JOIN a ship\n{flood}SEND 8639999990 {escaped}\nBYE\n",
             "JOIN a shore\nWAIT 8640000000\nBYE\n",
