@@ -1,6 +1,7 @@
 // These tests run the real main on a simulated network and clock.
 import net
 import random
+import sim
 import tasks
 import server/scenarios {
   checkpoint, close, send_sigterm, wait, start, udp_connect_to, udp_listen_at, write_bytes,
@@ -434,16 +435,11 @@ test "a shutdown doesn't wait long for a caller that's waiting for its partner" 
   })
 }
 
+const live_flags: [Str] = ["--live-listen", "127.0.0.1:8091", "--live-shore", "127.0.0.1:9000"]
+
 // The connections "ship" and "shore" are UDP sockets on either side of the relay.
 fn with_live_relay(from_ms: Str, satellites: Str = samples.satellites_csv, scene: fn()) {
-  flags = [
-    "--live-listen",
-    "127.0.0.1:8091",
-    "--live-shore",
-    "127.0.0.1:9000",
-    "--live-from",
-    from_ms,
-  ]
+  flags = live_flags + ["--live-from", from_ms]
   with_relay(satellites: satellites, flags: flags, () => {
     scenarios.udp_listen_at("shore", 9000)
     scenarios.udp_connect_to("ship", 8091)
@@ -506,6 +502,92 @@ test "replies follow the ship's software to a new port, until the voyage is over
     expect since.output() == "ship at=100000 size=4 LOST voyage_over\n"
     send_sigterm()
     expect since.exit_codes() == [0]
+  })
+}
+
+// The link has 704 kbps and a delay of 40 ms. The scene is given the ship's sockets and the
+// shore's.
+fn with_ship_sockets(count: Size, scene: fn([net.Socket], net.Socket)) {
+  with_example(flags: live_flags + ["--live-from", "300000"], () => {
+    sim.set_max_delay(0ms)
+    ships = List.filled_by(count, _ => {
+      :ok(socket) = Udp.connect("127.0.0.1", 8091) else panic("no route to the relay")
+      socket
+    })
+
+    scene(ships, net.listen_udp("127.0.0.1", 9000))
+  })
+}
+
+fn write(socket: net.Socket, text: Str) { expect Udp.write(socket, text) is :sent }
+
+// Returns each datagram that arrives within a second, with its sender.
+fn hear(socket: net.Socket) -> List<(Text, net.Peer)> {
+  var heard = List<(Text, net.Peer)>(), bytes = List<u8>()
+  tasks.limit_waits(
+    1s,
+    () => while Udp.receive(socket, edit bytes, 1 << 16) is :ok(_, sender) {
+      heard.push((replace(edit bytes, []).utf8_lossy(), sender))
+    },
+  )
+
+  heard
+}
+
+fn texts_heard(sockets: [net.Socket]) -> List<List<Text>> {
+  tasks.map(sockets, socket => hear(socket).map(((text, _)) => text))
+}
+
+fn echo(shore: net.Socket, heard: [(Text, net.Peer)]) {
+  for (text, sender) in heard { expect Udp.reply(shore, sender, text) is :sent }
+}
+
+test "each ship socket is a sender of its own, and gets its own replies" {
+  with_ship_sockets(2, (ships, shore) => {
+    for (i, text) in [(0, "a1"), (1, "b1"), (0, "a2")] { write(ships[i], text) }
+    heard = hear(shore)
+    echo(shore, heard)
+    expect texts_heard(ships) == [["a1", "a2"], ["b1"]]
+    expect heard[..] is [("a1", a), ("b1", b), ("a2", again)] and a == again and a != b
+  })
+}
+
+test "a stranger's datagram doesn't draw a reply away" {
+  with_ship_sockets(2, (ships, shore) => {
+    write(ships[0], "hello")
+    [("hello", caller)] = hear(shore)[..] else panic("the shore didn't hear the caller")
+    write(ships[1], "x")
+    expect hear(shore)[..] is [("x", _)]
+    expect Udp.reply(shore, caller, "secret") is :sent
+    expect texts_heard(ships) == [["secret"], []]
+  })
+}
+
+test "the ship's sockets share one link" {
+  sockets = each(1, 4)
+  with_ship_sockets(sockets, (ships, _) => {
+    since = checkpoint()
+    for i in 0..4 {
+      write(ships[i % sockets], "x".repeat(60_000))
+      _ = tasks.sleep(5ms)
+    }
+
+    expect since.output().lines() == [
+      "ship at=300000 size=60000 SENT arrives=300723",
+      "ship at=300005 size=60000 SENT arrives=301405",
+      "ship at=300010 size=60000 SENT arrives=302087",
+      "ship at=300015 size=60000 LOST congestion",
+    ]
+  })
+}
+
+test "seventy sockets all reach the shore, and the latest 64 get their replies" {
+  with_ship_sockets(70, (ships, shore) => {
+    for i, socket in ships { write(socket, "{i}") }
+    heard = hear(shore)
+    expect heard.map(((text, _)) => text) == List.filled_by(70, i => "{i}")
+    echo(shore, heard)
+    for i, texts in texts_heard(ships) { expect texts == ["{i}"] or (i < 6 and texts.is_empty()) }
   })
 }
 
