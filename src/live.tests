@@ -4,50 +4,70 @@ import random
 import sim
 import ./samples
 
-// `at` is the millisecond of the voyage at which it's sent, or at which it's heard.
-data Datagram { at: Int, payload: List<u8> }
+// `at` is the millisecond of the voyage at which it's sent, or at which it's heard. On the ship,
+// `socket` is the one that sends or hears it. On shore, it's the sender that it's from or for, and
+// those are numbered in the order that the shore first heard them.
+data Datagram { at: Int, socket: Int = 0, payload: List<u8> }
 
-// Both sides send their datagrams at once. Returns what the ship hears, and then what the shore
-// does. The voyage's clock begins with the ship's first.
+// Both sides send their datagrams at once. Returns what the ship hears, socket by socket, and then
+// what the shore does. The voyage's clock begins with the ship's first.
 fn play(forecast: Forecast, scripts: [List<Datagram>]) -> List<List<Datagram>> {
   fake_net.Network.set_faults(fake_net.no_faults)
   sim.set_max_delay(0ms)
   shore = net.listen_udp("127.0.0.1", 9000)
-  :ok(toward_shore) = Udp.connect("127.0.0.1", 9000) else panic("no route to the shore")
-  sockets = Sockets { ship: net.listen_udp("127.0.0.1", 8091), shore: toward_shore }
-  :ok(ship) = Udp.connect("127.0.0.1", 8091) else panic("no route to the relay")
-
-  // The shore has to know the relay's address before it can send.
-  _ = Udp.write(sockets.shore, "hello")
-  :datagram(_, relay_address) = receive(shore) else panic("the shore heard nothing")
+  sockets = Sockets { ship: net.listen_udp("127.0.0.1", 8091), shore: connect(9000) }
+  ships = List.filled_by(1 + (scripts[0].map(each => each.socket).max() else 0), _ => connect(8091))
 
   start = scripts[0][0].at
   departure = Clock.monotonic() - start * 1ms
-  (_, _, heard) = tasks.limit_waits(
+  (_, _, on_ship, on_shore) = tasks.limit_waits(
     30s,
     () => tasks.all(
       () => tasks.cancel_when(() => tasks.sleep(29s), () => relay(sockets, forecast, start)),
-      () => tasks.map(
-        Side.all,
-        side => for next in scripts[Int(side)] {
-          _ = tasks.sleep(departure + next.at * 1ms - Clock.monotonic())
-          match side {
-            :ship => expect Udp.write(ship, next.payload) is :sent
-            :shore => expect Udp.reply(shore, relay_address, next.payload) is :sent
-          }
-        },
-      ),
-      () => tasks.all(() => listen(ship, departure), () => listen(shore, departure)),
+      () => for next in scripts[0] {
+        _ = tasks.sleep(departure + next.at * 1ms - Clock.monotonic())
+        expect Udp.write(ships[next.socket], next.payload) is :sent
+      },
+      () => tasks.map_index(ships.size, i => listen_on_ship(ships[i], i, departure)),
+      () => play_shore(shore, scripts[1], departure),
     ),
   )
 
-  [heard.0, heard.1]
+  [on_ship.join([]), on_shore]
 }
 
-fn listen(socket: net.Socket, departure: MonotonicTime) -> List<Datagram> {
+fn connect(port: net.Port) -> net.Socket {
+  :ok(socket) = Udp.connect("127.0.0.1", port) else panic("no route to that port")
+  socket
+}
+
+fn listen_on_ship(socket: net.Socket, number: Int, departure: MonotonicTime) -> List<Datagram> {
   var heard = List<Datagram>()
   while receive(socket) is :datagram(payload, _) {
-    heard.push(Datagram { at: (Clock.monotonic() - departure).ms(), payload })
+    heard.push(Datagram { at: (Clock.monotonic() - departure).ms(), socket: number, payload })
+  }
+
+  heard
+}
+
+fn play_shore(shore: net.Socket, script: [Datagram], departure: MonotonicTime) -> List<Datagram> {
+  var heard = List<Datagram>(), senders = List<net.Peer>()
+  for turn in 0..=script.size {
+    next = script.get(turn)
+    quiet = next.map(each => departure + each.at * 1ms - Clock.monotonic()) else forever
+    tasks.limit_waits(
+      quiet,
+      () => while receive(shore) is :datagram(payload, sender) {
+        senders.push_unique(sender)
+        socket = senders.find(sender) else panic("it was just added")
+        heard.push(Datagram { at: (Clock.monotonic() - departure).ms(), socket, payload })
+      },
+    )
+
+    if next is some(reply) {
+      expect reply.socket < senders.size
+      expect Udp.reply(shore, senders[reply.socket], reply.payload) is :sent
+    }
   }
 
   heard
@@ -57,10 +77,12 @@ fn datagrams(texts: [(Int, Str)]) -> List<Datagram> {
   texts.map(((at, text)) => Datagram { at, payload: copy text.bytes })
 }
 
+// The shore can't send until it has heard from the ship, so the ship begins with a greeting.
 test "a datagram isn't handed over early when another wakes the relay" with fake_net {
-  woken_at = 103 - each(1, 2, 30)
-  heard = play(Forecast(samples.fjord()), [datagrams([(0, "hi")]), datagrams([(woken_at, "ho")])])
-  expect heard == [datagrams([(woken_at + 103, "ho")]), datagrams([(103, "hi")])]
+  woken_at = 1103 - each(1, 2, 30)
+  scripts = [datagrams([(0, "yo"), (1000, "hi")]), datagrams([(woken_at, "ho")])]
+  expect play(Forecast(samples.fjord()), scripts)
+    == [datagrams([(woken_at + 103, "ho")]), datagrams([(103, "yo"), (1103, "hi")])]
 }
 
 // It begins two seconds before the cliff, and many of its gaps are near the link's delay.
@@ -80,16 +102,83 @@ test "datagrams that cross both ways at once are each heard once, at their arriv
 ) with fake_net {
   forecast = Forecast(samples.fjord())
   var rng = random.new(seed)
-  scripts = Side.all.map(side => random_script(edit rng, side))
+  scripts = [
+    datagrams([(17_000, "yo")]) + random_script(edit rng, :ship),
+    random_script(edit rng, :shore),
+  ]
   heard = play(forecast, scripts)
   for sender in Side.all {
-    var alone = link.Link(), expected = List<Datagram>()
-    for sent in scripts[Int(sender)] {
-      :arrives(at) = alone.carry(forecast, sent.at, sent.payload.size) else continue
-      expected.push(Datagram { at, payload: sent.payload })
-    }
-
-    expect heard[Int(sender.other())] == expected
+    expect heard[Int(sender.other())] == crossings(forecast, scripts[Int(sender)])
     expect heard[Int(sender.other())].all(each => not 20_000 <= each.at < 30_000)
   }
+}
+
+// Sends them in turn over one new link, and returns those that cross, with their arrival times.
+fn crossings(forecast: Forecast, script: [Datagram]) -> List<Datagram> {
+  var alone = link.Link(), crossed = List<Datagram>()
+  for sent in script {
+    :arrives(at) = alone.carry(forecast, sent.at, sent.payload.size) else continue
+    crossed.push(Datagram { ..sent, at })
+  }
+
+  crossed
+}
+
+// Whether this is one of the 64 senders that the shore has heard from most recently.
+fn is_recent(sender: Int, heard: [Datagram]) -> Bool {
+  latest = heard.find_last_where(each => each.socket == sender) else return false
+  Set.of(heard[latest..].map(each => each.socket)).size <= 64
+}
+
+// Returns what the shore should hear of the ship's crossings, and the ship socket behind each
+// sender.
+fn as_heard_on_shore(crossed: [Datagram]) -> (List<Datagram>, List<Int>) {
+  var heard = List<Datagram>(), owners = List<Int>()
+  for each in crossed {
+    known = owners.find_last_where(owner => owner == each.socket)
+    if not (known is some(sender) and is_recent(sender, heard)) { owners.push(each.socket) }
+    socket = owners.find_last_where(owner => owner == each.socket) else panic("it has a sender")
+    heard.push(Datagram { ..each, socket })
+  }
+
+  (heard, owners)
+}
+
+// No two have the same payload. A few are large enough to fill the link's queue.
+fn numbered(edit rng: random.Rng, at: Int, socket: Int, number: Int) -> Datagram {
+  size = if rng.below(150) == 0 { 22_000 } else { rng.below(20) }
+  Datagram { at, socket, payload: concat(["{number}", " ".repeat(size)]) }
+}
+
+// Both sides send before the cliff, behind it and after it. The shore answers any sender that it
+// has ever heard, so some are forgotten by then, and some while the answer is on its way.
+test "each reply reaches just the socket that it's for, while that's among the latest 64" (
+  seed: u32,
+) with fake_net {
+  forecast = Forecast(samples.fjord())
+  var rng = random.new(seed), from_ship = List<Datagram>(), from_shore = List<Datagram>()
+  sockets = [2, 64, 65, 90, 300][rng.below(5)]
+  var at = 15_000
+  while at < 33_000 {
+    socket = rng.below(sockets)
+    from_ship.push(numbered(edit rng, at, socket, from_ship.size))
+    at += [0, 0, 1, 5, 30, 150][rng.below(6)]
+  }
+
+  (on_shore, owners) = as_heard_on_shore(crossings(forecast, from_ship))
+  var accepted = List<Datagram>()
+  for time in 15_000..34_000 by 61 {
+    // At a tie, the relay may either forget the sender or take the reply first.
+    if on_shore.any(each => each.at == time) { continue }
+    heard = on_shore.filter(each => each.at < time)
+    reply = numbered(edit rng, time, (rng.choice(heard) else continue).socket, from_shore.size)
+    if is_recent(reply.socket, heard) {
+      accepted.push(Datagram { ..reply, socket: owners[reply.socket] })
+    }
+
+    from_shore.push(reply)
+  }
+
+  on_ship = crossings(forecast, accepted).sorted_by(each => each.socket)
+  expect play(forecast, [from_ship, from_shore]) == [on_ship, on_shore]
 }
