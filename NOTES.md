@@ -1,7 +1,7 @@
 # Notes
 
 ## Open questions
-- Should the live relay serve several sockets on the ship? If two send, both replies go to the one that sent last, and any stranger's datagram draws the replies to itself. That breaks rule 5 unless the ship has just one socket. A socket toward the shore for each would mend it, but the shore would then see a restarted program as a new caller.
+None.
 
 ## Rules that must always hold
 The relay looks at the sky once a second. In these rules, a satellite is "hidden" for the whole of a second if it's hidden at the start of that second, and otherwise for none of it. So an outage that falls between two looks isn't one.
@@ -10,7 +10,8 @@ The relay looks at the sky once a second. In these rules, a satellite is "hidden
 2. A suggested heading always clears the ship's own obstructions at that place and time.
 3. The same route and timed traffic always produce exactly the same deliveries.
 4. Every outage is listed, and nothing is listed that isn't one.
-5. A packet that crosses reaches the other caller once, unchanged and in order, and nobody else.
+5. A packet that crosses reaches the other caller once, unchanged and in order, and nobody else. A live reply reaches the ship socket that it was meant for, and no other.
+6. However many sockets send, each live datagram has the fate that it would have in one call that sent the same sizes at the same times.
 
 ## Other rules
 - A blocked packet is lost, not held.
@@ -33,7 +34,10 @@ The relay looks at the sky once a second. In these rules, a satellite is "hidden
 - A caller that sends commands after `JOIN` and then closes its connection looks like one that's waiting for its answers. It keeps its side for the ten minutes, and a partner that joins by then gets its packets.
 - A side of a call can be taken only once. The call's name is free again when both callers have left.
 - A caller is disconnected after ten minutes of silence between commands, of leaving its answers unread once the network's buffers are full, or of waiting for a partner to join. The relay takes 64 connections.
-- Live replies go to the address that the ship last sent from. The live voyage runs once, and after its end every datagram is lost.
+- A reply to a forgotten ship address takes no time on the link, and no line is printed for it. If that address sends again, the shore sees a new sender.
+- Replies to different ship addresses that are waiting to be read at the same moment may take the link in either order. The printed lines give the order.
+- A name in `--live-shore` is looked up again for each new ship address, and live datagrams wait for that. Give a numeric address if lookups are slow, or if the name stands for several servers.
+- The live voyage runs once, and after its end every datagram is lost.
 - A live burst that overflows the system's socket buffer is lost before the relay sees it, and no line is printed for it. From the shore, that can be as little as 200 KB sent at once. A datagram of over 65,507 bytes, which IPv6 allows, is lost in the same way.
 - Live datagrams never wait for the relay's output to be read. Once 16 MB of lines are waiting, further ones are replaced by `skipped lines=N`.
 - A live datagram is never handed over before its arrival time, but a busy machine may be late with it. One that crossed in time is still handed over, even if an outage has begun by then.

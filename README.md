@@ -24,12 +24,16 @@ Now make a call, with one packet before that outage and one during it:
 The ship is told `SENT arrives=300041` and `LOST outage`. The shore gets `PACKET sent=300000 arrives=300041 hello`.
 
 ## Trying your own software
-Software that speaks UDP, from one socket on the ship to one port on shore, needs no changes. Point the ship's program at `--live-listen`, and give the shore's server as `--live-shore`:
+Software that speaks UDP, from any number of sockets on the ship to one port on shore, needs no changes. Point the ship's program at `--live-listen`, and give the shore's server as `--live-shore`:
 
     tmp/main --voyage example/fjord --listen 127.0.0.1:7400 \
       --live-listen 127.0.0.1:7401 --live-shore 127.0.0.1:9000 --live-from 1190000
 
 The ship's first datagram is sent at `--live-from`, here ten seconds before that outage, and from then the voyage runs in real time. The relay prints the time, size and fate of each datagram. Real software never repeats its timing exactly, but a call that sends the same sizes at those times gets the same fates.
+
+The shore sees each ship address (host and port) as a sender of its own, and what it sends back to that sender goes to that address alone. So a program that's restarted on a new port is a new caller. They all share the ship's one link, with one queue in each direction and one clock.
+
+The relay remembers the 64 ship addresses whose datagrams reached the shore most recently, however long they've been silent. A new address is never turned away, and takes the place of the oldest. A datagram that was already given an arrival time still arrives, but later replies to a forgotten address are dropped.
 
 The relay has no accounts. Anyone who can reach it can join a call or send datagrams, so listen only where you trust the callers.
 
@@ -108,4 +112,4 @@ These are only tested:
 That a connection begins and finishes each command in turn is checked on every command, as the relay runs.
 
 ## The source
-In src/, route, grid, ship and sky read the four files. terrain and view work out what the antenna sees, forecast and outages do that for the whole voyage, and link decides each packet's fate. call has the rules of a call, inbox holds a caller's packets, and history says what each caller should be told, for the proofs. exchange shares calls between connections, protocol and talk speak TCP, and outbox writes their answers. live speaks UDP, with a lane for each direction, and journal prints what became of each datagram.
+In src/, route, grid, ship and sky read the four files. terrain and view work out what the antenna sees, forecast and outages do that for the whole voyage, and link decides each packet's fate. call has the rules of a call, inbox holds a caller's packets, and history says what each caller should be told, for the proofs. exchange shares calls between connections, protocol and talk speak TCP, and outbox writes their answers. live carries UDP, with a lane for each direction, datagram reads a socket, senders keeps one toward the shore for each ship address, and journal prints what became of each datagram.

@@ -3,55 +3,70 @@
 // it.
 import error
 import net
+import queue { Queue }
 import settings
 import tasks
 import ./call { Payload, Side }
+import ./datagram { Received, receive }
 import ./forecast { Forecast }
 import ./journal
 import ./lane { Lane }
-import ./link
 import ./protocol
 import ./route { Ms }
+import ./senders { Opened, Replies, Sender, Senders }
 
-// The ship's software sends to `ship` as if it were the shore's server, which `shore` reaches.
-pub type Sockets { ship: net.Socket, shore: net.Socket }
+// The ship's software sends to `ship` as if it were the server at `shore`.
+pub type Ends { ship: net.Socket, shore: settings.Peer }
 
-pub fn open(address: net.Address, server: settings.Peer) -> Sockets {
+pub fn open(address: net.Address, shore: settings.Peer) -> Ends {
   ship = net.listen_udp(address.host, address.port)
-  :ok(shore) = Udp.connect(server.host, server.port)
-    else fail error.other("the address in --live-shore can't be reached")
-  Sockets { ship, shore }
+  if senders.connect(shore) is none {
+    fail error.other("the address in --live-shore can't be reached")
+  }
+
+  Ends { ship, shore }
 }
 
 // `departure` is when the voyage would have had to begin, for it to be where it is now.
-type Passage {
-  departure: MonotonicTime,
-  ship_address: net.Peer,
-  lanes: [Lane; 2] = [Lane(), Lane()],
-}
+type Passage { departure: MonotonicTime, senders: Senders, lanes: [Lane; 2] = [Lane(), Lane()] }
 
 fn Passage.now_ms(self) -> Int { (Clock.monotonic() - @departure).ms() }
 
-fn Passage.accept(edit self, forecast: Forecast, sender: Side, take payload: Payload) {
-  claim before Lane.send(_, _, _, bytes) { bytes == old payload }
+fn Passage.accept(
+  edit self,
+  forecast: Forecast,
+  sender: Side,
+  ship_address: net.Peer,
+  take payload: Payload,
+) {
+  claim before Lane.send(_, _, _, address, bytes) {
+    address == ship_address and bytes == old payload
+  }
 
   sent: Ms = min(@now_ms(), forecast.length_ms())
   size = payload.size
-  fate = @lanes[Int(sender)].send(forecast, sent, payload)
+  fate = @lanes[Int(sender)].send(forecast, sent, ship_address, payload)
   journal.add("{sender.name} at={sent} size={size} {protocol.fate_text(fate)}")
 }
 
-fn Passage.hand_over(self, sockets: Sockets, receiver: Side, payload: [u8]) {
-  claim never uses Udp except [Udp.reply, Udp.write]
-  claim before Udp.reply(_, _, bytes) { receiver is :ship and bytes == payload }
+fn Passage.hand_over(
+  edit self,
+  ship: net.Socket,
+  receiver: Side,
+  ship_address: net.Peer,
+  payload: [u8],
+) {
+  claim never uses Udp except [Udp.connect, Udp.reply, Udp.write]
+  claim before Udp.reply(_, address, bytes) {
+    receiver is :ship and address == ship_address and bytes == payload
+  }
+
   claim before Udp.write(_, bytes) { receiver is :shore and bytes == payload }
+  claim before Senders.send(_, address, _) { address == ship_address }
 
   is_sent = match receiver {
-    :ship => Udp.reply(sockets.ship, @ship_address, payload) is :sent
-
-    // The first write may only report that an earlier datagram found nobody listening.
-    :shore =>
-      Udp.write(sockets.shore, payload) is :sent or Udp.write(sockets.shore, payload) is :sent
+    :ship => Udp.reply(ship, ship_address, payload) is :sent
+    :shore => @senders.send(ship_address, payload)
   }
 
   if not is_sent {
@@ -59,11 +74,11 @@ fn Passage.hand_over(self, sockets: Sockets, receiver: Side, payload: [u8]) {
   }
 }
 
-fn Passage.deliver_due(edit self, sockets: Sockets) {
+fn Passage.deliver_due(edit self, ship: net.Socket) {
   now = @now_ms()
   for sender in Side.all {
-    while @lanes[Int(sender)].take_due(now) is some(packet) {
-      @hand_over(sockets, sender.other(), packet.payload)
+    while @lanes[Int(sender)].take_due(now) is some(parcel) {
+      @hand_over(ship, sender.other(), parcel.ship_address, parcel.packet.payload)
     }
   }
 }
@@ -73,51 +88,49 @@ fn Passage.time_to_next_arrival(self) -> Duration {
   @departure + next * 1ms - Clock.monotonic()
 }
 
-type Received = datagram(Payload, net.Peer) | nothing | broken
+fn carry_datagrams(ends: Ends, forecast: Forecast, start: Ms) {
+  shore_side = Senders(ends.shore)
+  :datagram(first, first_address) = receive(ends.ship) else return
+  var passage = Passage { departure: Clock.monotonic() - start * 1ms, senders: shore_side }
+  passage.accept(forecast, :ship, first_address, first)
 
-fn receive(socket: net.Socket) -> Received {
-  var bytes = List<u8>()
-  match Udp.receive(socket, edit bytes, link.max_payload_size) {
-    :ok(_, sender) => :datagram(bytes, sender)
-    :refused | :timed_out | :canceled => :nothing
-    :closed | :malformed => :broken
+  while not tasks.is_canceled() {
+    passage.deliver_due(ends.ship)
+    (from_ship, from_shore) = tasks.limit_waits(
+      passage.time_to_next_arrival(),
+      () => tasks.race(() => receive(ends.ship), senders.next_reply),
+    )
+
+    if from_ship is :broken or from_shore is :broken { return }
+    if from_ship is :datagram(payload, ship_address) {
+      passage.accept(forecast, :ship, ship_address, payload)
+    }
+
+    if from_shore is :datagram(payload, ship_address) {
+      passage.accept(forecast, :shore, ship_address, payload)
+    }
   }
 }
 
-// The ship's first datagram sets the clock going, at `start`. Replies go to wherever the ship last
-// sent from. Returns when it's canceled, or when a socket breaks.
-pub fn relay(sockets: Sockets, forecast: Forecast, start: Ms) {
+// The ship's first datagram sets the clock going, at `start`. Returns when it's canceled, or when a
+// socket breaks.
+pub fn relay(ends: Ends, forecast: Forecast, start: Ms) {
   // All that it sends is the payload of a packet that a lane gave up, once the clock said it was
-  // due.
-  claim never uses Udp except [Udp.receive, Passage.hand_over]
-  claim before Passage.hand_over(_, _, _, payload) {
-    last Lane.take_due returned some(packet)
+  // due, and under the ship address that the lane had for it.
+  claim never uses Udp except [Udp.connect, Udp.receive, Passage.hand_over]
+  claim before Passage.hand_over(_, _, _, ship_address, payload) {
+    last Lane.take_due returned some(parcel)
       and last Passage.now_ms returned now
-      and payload == packet.payload
-      and packet.arrives <= now
+      and ship_address == parcel.ship_address
+      and payload == parcel.packet.payload
+      and parcel.packet.arrives <= now
   }
 
   // Nothing here writes to standard output, whose reader could hold the datagrams up.
   claim never uses Console
   claim never uses Stdout
 
-  :datagram(first, ship_address) = receive(sockets.ship) else return
-  var passage = Passage { departure: Clock.monotonic() - start * 1ms, ship_address }
-  passage.accept(forecast, :ship, first)
-
-  while not tasks.is_canceled() {
-    passage.deliver_due(sockets)
-    (from_ship, from_shore) = tasks.limit_waits(
-      passage.time_to_next_arrival(),
-      () => tasks.race(() => receive(sockets.ship), () => receive(sockets.shore)),
-    )
-
-    if from_ship is :broken or from_shore is :broken { return }
-    if from_ship is :datagram(payload, sender) {
-      passage.ship_address = sender
-      passage.accept(forecast, :ship, payload)
-    }
-
-    if from_shore is :datagram(payload, _) { passage.accept(forecast, :shore, payload) }
+  with Opened = Queue<Sender>.new(1), Replies = Queue<Received>.new(1) {
+    tasks.cancel_when(() => carry_datagrams(ends, forecast, start), senders.read_replies)
   }
 }

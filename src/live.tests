@@ -2,6 +2,7 @@
 import fake_net
 import random
 import sim
+import ./link
 import ./samples
 
 // `at` is the millisecond of the voyage at which it's sent, or at which it's heard. On the ship,
@@ -15,7 +16,11 @@ fn play(forecast: Forecast, scripts: [List<Datagram>]) -> List<List<Datagram>> {
   fake_net.Network.set_faults(fake_net.no_faults)
   sim.set_max_delay(0ms)
   shore = net.listen_udp("127.0.0.1", 9000)
-  sockets = Sockets { ship: net.listen_udp("127.0.0.1", 8091), shore: connect(9000) }
+  ends = Ends {
+    ship: net.listen_udp("127.0.0.1", 8091),
+    shore: settings.parse_peer("127.0.0.1:9000") else panic("that's an address"),
+  }
+
   ships = List.filled_by(1 + (scripts[0].map(each => each.socket).max() else 0), _ => connect(8091))
 
   start = scripts[0][0].at
@@ -23,7 +28,7 @@ fn play(forecast: Forecast, scripts: [List<Datagram>]) -> List<List<Datagram>> {
   (_, _, on_ship, on_shore) = tasks.limit_waits(
     30s,
     () => tasks.all(
-      () => tasks.cancel_when(() => tasks.sleep(29s), () => relay(sockets, forecast, start)),
+      () => tasks.cancel_when(() => tasks.sleep(29s), () => relay(ends, forecast, start)),
       () => for next in scripts[0] {
         _ = tasks.sleep(departure + next.at * 1ms - Clock.monotonic())
         expect Udp.write(ships[next.socket], next.payload) is :sent

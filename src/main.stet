@@ -31,7 +31,7 @@ fn warn_if_off_grid(planned: Voyage) {
   )
 }
 
-fn open_live_sockets(options: Options) -> live.Sockets? {
+fn open_live_ends(options: Options) -> live.Ends? {
   if options.live_listen is some(address) and options.live_shore is some(server) {
     return live.open(address, server)
   }
@@ -40,8 +40,8 @@ fn open_live_sockets(options: Options) -> live.Sockets? {
   fail config.exit_error(2, "--live-listen and --live-shore have to be given together")
 }
 
-fn relay_live(sockets: live.Sockets, forecast: Forecast, start: Ms) {
-  live.relay(sockets, forecast, start)
+fn relay_live(ends: live.Ends, forecast: Forecast, start: Ms) {
+  live.relay(ends, forecast, start)
   if not tasks.is_canceled() {
     Log.line("a UDP socket failed")
     tasks.quit(1)
@@ -57,7 +57,7 @@ fn main() {
 
   warn_if_off_grid(forecast.voyage)
   briefing = talk.Briefing { outage_lines: protocol.outage_lines(forecast), forecast }
-  live_sockets = open_live_sockets(options)
+  live_ends = open_live_ends(options)
   with Calls = exchange.new() {
     has_listened = listener.serve(
       options.listen.host,
@@ -66,9 +66,9 @@ fn main() {
       port => Console.line("listening on {options.listen.line_with_port(port)}"),
       connection => talk.handle_connection(edit connection, briefing),
       talk.send_goodbye,
-      background: () => if live_sockets is some(sockets) {
+      background: () => if live_ends is some(ends) {
         _ = tasks.all(
-          () => relay_live(sockets, briefing.forecast, options.live_from),
+          () => relay_live(ends, briefing.forecast, options.live_from),
           journal.print_lines,
         )
       },

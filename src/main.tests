@@ -486,14 +486,15 @@ test "live datagrams are lost during an outage, and a call at the same times has
   })
 }
 
-test "replies follow the ship's software to a new port, until the voyage is over" {
+test "the ship's software is a new caller on a new port, and is answered until the voyage is over" {
   with_live_relay("95000", () => {
     _ = datagram("ship", "old", 200ms)
     expect datagram("shore", "", 10ms) == "old"
     scenarios.udp_connect_to("restarted", 8091)
     _ = datagram("restarted", "new", 200ms)
-    expect datagram("shore", "welcome", 10ms) == "new"
-    expect datagram("restarted", "", 200ms) == "welcome"
+    expect datagram("shore", "", 10ms) == "new"
+    _ = datagram("shore", "welcome", 10ms)
+    expect datagram("restarted", "", 200ms) == "welcome" and datagram("ship", "", 10ms) == ""
 
     wait(5s)
     since = checkpoint()

@@ -1,0 +1,80 @@
+// The shore sees each ship address as a sender of its own, because each has its own socket toward
+// the shore. Whatever comes back to that socket is a reply for that address.
+import lru { Lru }
+import net
+import queue { Queue, Request, Response }
+import settings
+import tasks
+import ./datagram { Received, receive }
+
+const max_senders = 64
+
+pub type Sender { ship_address: net.Peer, socket: net.SocketId }
+
+// Each socket that's opened is read by a task of its own, which waits its turn to pass a reply on.
+pub shared port Opened = Queue<Sender> { handle }
+pub shared port Replies = Queue<Received> { handle }
+
+fn opened(take request: Request<Sender>) -> Response<Sender> { Opened.handle(request) }
+
+fn replies(take request: Request<Received>) -> Response<Received> { Replies.handle(request) }
+
+// `spare` is opened ahead, so that the first datagram doesn't wait for a name to be looked up.
+pub type Senders { shore: settings.Peer, spare: net.Socket?, sockets: Lru<net.Peer, net.Socket> }
+
+pub fn connect(shore: settings.Peer) -> net.Socket? {
+  :ok(socket) = Udp.connect(shore.host, shore.port) else return none
+  socket
+}
+
+pub fn Senders.new(shore: settings.Peer) -> Senders {
+  Senders { shore, spare: connect(shore), sockets: Lru.new(max_senders, max_weight: max_senders) }
+}
+
+// The first write may only report that an earlier datagram found nobody listening.
+fn write(socket: net.Socket, payload: [u8]) -> Bool {
+  Udp.write(socket, payload) is :sent or Udp.write(socket, payload) is :sent
+}
+
+// Hands a datagram to the shore. A new address takes the place of the one that's been silent
+// longest.
+pub fn Senders.send(edit self, ship_address: net.Peer, payload: [u8]) -> Bool {
+  if @sockets.lookup(ship_address) is some(socket) { return write(socket, payload) }
+
+  socket = @spare.take() else connect(@shore) else return false
+  if not write(socket, payload) { return false }
+
+  sender = Sender { ship_address, socket: socket.id() }
+  _ = @sockets.put(ship_address, socket, weight: 1)
+  _ = queue.put(opened, sender)
+  true
+}
+
+fn Sender.pass_replies_on(self) {
+  while not tasks.is_canceled() {
+    match receive(@socket) {
+      :datagram(payload, _) => _ = queue.put(replies, :datagram(payload, @ship_address))
+      :nothing => {}
+      :broken => {
+        // A socket that has no port was closed when its address was forgotten.
+        if LocalPort.of_socket(@socket) is not none { _ = queue.put(replies, :broken) }
+        return
+      }
+    }
+  }
+}
+
+// Runs until it's canceled. Its tasks wait for the relay, so the relay mustn't have to wait for one
+// of them to end.
+pub fn read_replies() {
+  tasks.workers(
+    max_tasks: tasks.unlimited,
+    () => queue.pop(opened),
+    sender => sender.pass_replies_on(),
+  )
+}
+
+// Waits for a datagram from the shore, and returns it with the ship address that it's for.
+pub fn next_reply() -> Received {
+  if queue.pop(replies) is :ok(reply) { reply } else { :nothing }
+}
