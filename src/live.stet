@@ -15,6 +15,9 @@ import ./protocol
 import ./route { Ms }
 import ./senders { Opened, Replies, Sender, Senders }
 
+// With room for only one, a burst from the shore is read too slowly, and more of it overflows.
+const max_waiting_replies = 64
+
 // The ship's software sends to `ship` as if it were the server at `shore`.
 pub type Ends { ship: net.Socket, shore: settings.Peer }
 
@@ -130,7 +133,7 @@ pub fn relay(ends: Ends, forecast: Forecast, start: Ms) {
   claim never uses Console
   claim never uses Stdout
 
-  with Opened = Queue<Sender>.new(1), Replies = Queue<Received>.new(1) {
+  with Opened = Queue<Sender>.new(1), Replies = Queue<Received>.new(max_waiting_replies) {
     tasks.cancel_when(() => carry_datagrams(ends, forecast, start), senders.read_replies)
   }
 }
