@@ -5,6 +5,7 @@ import contextlib, os, pathlib, socket, subprocess, threading, time
 PORT = int(os.environ["PORT"])
 EXAMPLE = pathlib.Path(__file__).resolve().parent.parent / "example" / "fjord"
 LARGEST = 65507
+LIVE = ["--live-listen", f"127.0.0.1:{PORT + 1}", "--live-shore", f"127.0.0.1:{PORT + 2}"]
 
 
 @contextlib.contextmanager
@@ -125,9 +126,8 @@ def script_sent_before_any_reading():
 
 
 def live_datagrams():
-    flags = ["--live-listen", f"127.0.0.1:{PORT + 1}", "--live-shore", f"127.0.0.1:{PORT + 2}"]
     ship, shore = (socket.socket(type=socket.SOCK_DGRAM) for _ in range(2))
-    with ship, shore, relay(EXAMPLE, *flags, "--live-from", "300000") as process:
+    with ship, shore, relay(EXAMPLE, *LIVE, "--live-from", "300000") as process:
         ship.connect(("127.0.0.1", PORT + 1))
         ship.send(b"The shore isn't listening yet, and the relay has to outlast that.")
         assert process.stdout.readline().startswith("ship at=3000")
@@ -146,9 +146,8 @@ def live_datagrams():
 
 
 def live_datagrams_while_nobody_reads_the_journal():
-    flags = ["--live-listen", f"127.0.0.1:{PORT + 1}", "--live-shore", f"127.0.0.1:{PORT + 2}"]
     ship, shore = (socket.socket(type=socket.SOCK_DGRAM) for _ in range(2))
-    with ship, shore, relay(EXAMPLE, *flags, "--live-from", "300000") as process:
+    with ship, shore, relay(EXAMPLE, *LIVE, "--live-from", "300000") as process:
         ship.connect(("127.0.0.1", PORT + 1))
         shore.bind(("127.0.0.1", PORT + 2))
         shore.settimeout(3)  # Each round crosses in 0.1 s.
@@ -164,10 +163,35 @@ def live_datagrams_while_nobody_reads_the_journal():
         process.wait(20)
 
 
+def late_replies_to_forgotten_addresses():
+    """The real system hands a closed socket's port out again, which the simulated one doesn't."""
+    with contextlib.ExitStack() as stack:
+        shore, *ships = (
+            stack.enter_context(socket.socket(type=socket.SOCK_DGRAM)) for _ in range(901)
+        )
+        shore.bind(("127.0.0.1", PORT + 2))
+        shore.settimeout(20)
+        stack.enter_context(relay(EXAMPLE, *LIVE, "--live-from", "300000"))
+        for ship in ships:
+            ship.connect(("127.0.0.1", PORT + 1))
+            ship.settimeout(20)
+
+        heard = []
+        for first in range(0, 900, 100):
+            for number in range(first, first + 100):
+                ships[number].send(b"%d" % number)
+            heard += [shore.recvfrom(9) for _ in range(100)]
+
+        for payload, sender in heard:
+            shore.sendto(payload, sender)
+        assert [ship.recv(9) for ship in ships[-64:]] == [payload for payload, _ in heard[-64:]]
+        assert [int(payload) for payload, _ in heard] == list(range(900))
+        assert len({sender for _, sender in heard}) == 900
+
+
 def last_lines_at_shutdown():
-    flags = ["--live-listen", f"127.0.0.1:{PORT + 1}", "--live-shore", f"127.0.0.1:{PORT + 2}"]
     ship = socket.socket(type=socket.SOCK_DGRAM)
-    with ship, relay(EXAMPLE, *flags, "--live-from", "1300000") as process:
+    with ship, relay(EXAMPLE, *LIVE, "--live-from", "1300000") as process:
         ship.connect(("127.0.0.1", PORT + 1))
         for _ in range(5000):
             ship.send(b"x")
@@ -187,4 +211,5 @@ longest_voyage_and_largest_packets()
 script_sent_before_any_reading()
 live_datagrams()
 live_datagrams_while_nobody_reads_the_journal()
+late_replies_to_forgotten_addresses()
 last_lines_at_shutdown()
