@@ -1,6 +1,6 @@
 #!/usr/bin/env python3
 """Tries the built relay on real sockets, with the example voyage and the largest inputs."""
-import contextlib, os, pathlib, socket, subprocess, threading, time
+import contextlib, os, pathlib, shutil, socket, subprocess, threading, time
 
 PORT = int(os.environ["PORT"])
 EXAMPLE = pathlib.Path(__file__).resolve().parent.parent / "example" / "fjord"
@@ -189,6 +189,34 @@ def late_replies_to_forgotten_addresses():
         assert len({sender for _, sender in heard}) == 900
 
 
+def more_ship_addresses_than_ports():
+    """None is turned away, and the shore doesn't soon see one under another's old port."""
+    voyage = pathlib.Path("fast")
+    shutil.copytree(EXAMPLE, voyage)
+    (voyage / "satellites.csv").write_text(
+        "time,satellite,azimuth,elevation,kbps,delay_ms\n"
+        "2027-06-14T08:00:00Z,a,90,80,1000000,1\n2027-06-14T08:10:00Z,a,90,80,1000000,1\n"
+    )
+    low, high = map(int, pathlib.Path("/proc/sys/net/ipv4/ip_local_port_range").read_text().split())
+    least_gap = 20_000 if high - low >= 28_000 else (high - low) // 2
+
+    last_seen = {}
+    with socket.socket(type=socket.SOCK_DGRAM) as shore, relay(voyage, *LIVE) as process:
+        shore.bind(("127.0.0.1", PORT + 2))
+        shore.settimeout(20)
+        for first in range(0, 60_000, 100):
+            for number in range(first, first + 100):
+                with socket.socket(type=socket.SOCK_DGRAM) as ship:
+                    ship.bind((f"127.1.{number >> 8}.{number & 255}", 0))
+                    ship.sendto(b"%d" % number, ("127.0.0.1", PORT + 1))
+
+            for number in range(first, first + 100):
+                payload, sender = shore.recvfrom(9)
+                assert int(payload) == number and " SENT " in process.stdout.readline()
+                assert sender not in last_seen or number - last_seen[sender] > least_gap
+                last_seen[sender] = number
+
+
 def last_lines_at_shutdown():
     ship = socket.socket(type=socket.SOCK_DGRAM)
     with ship, relay(EXAMPLE, *LIVE, "--live-from", "1300000") as process:
@@ -212,4 +240,5 @@ script_sent_before_any_reading()
 live_datagrams()
 live_datagrams_while_nobody_reads_the_journal()
 late_replies_to_forgotten_addresses()
+more_ship_addresses_than_ports()
 last_lines_at_shutdown()
