@@ -1,7 +1,7 @@
 # Notes
 
 ## Open questions
-None.
+- Is it enough that a forgotten ship address's port rests for 20,000 more addresses? The shore knows a sender only by its port, and a machine has about 28,000. So "never turns a new one away" and rule 5 can't both hold for ever: a reply that comes after that many could reach another ship socket. A machine with fewer ports reuses them sooner, taking the one that has rested longest of 64 that it draws. Refusing new addresses once the ports are used up would keep rule 5 without a limit.
 
 ## Rules that must always hold
 The relay looks at the sky once a second. In these rules, a satellite is "hidden" for the whole of a second if it's hidden at the start of that second, and otherwise for none of it. So an outage that falls between two looks isn't one.

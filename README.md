@@ -35,6 +35,8 @@ The shore sees each ship address (host and port) as a sender of its own, and wha
 
 The relay remembers the 64 ship addresses whose datagrams reached the shore most recently, however long they've been silent. A new address is never turned away, and takes the place of the oldest. A datagram that was already given an arrival time still arrives, but later replies to a forgotten address are dropped.
 
+Each sender is a port on the relay's machine, and those run out. With Linux's usual 28,000, a forgotten address's port isn't used again until 20,000 more addresses have been forgotten. A reply that's later than that could reach the port's new owner.
+
 The relay has no accounts. Anyone who can reach it can join a call or send datagrams, so listen only where you trust the callers.
 
 ## A voyage

@@ -9,6 +9,12 @@ import ./datagram { Received, receive }
 
 const max_senders = 64
 
+// The system picks each socket's port, and may pick one that a forgotten address had. A late reply
+// to that address would then go to the new one. So a port rests until this many more have been
+// forgotten. Linux has about 28,000, so it takes under four draws on average to find one.
+const full_rest = 20_000
+const max_draws = 64
+
 pub type Sender { ship_address: net.Peer, socket: net.SocketId }
 
 // Each socket that's opened is read by a task of its own, which waits its turn to pass a reply on.
@@ -20,7 +26,14 @@ fn opened(take request: Request<Sender>) -> Response<Sender> { Opened.handle(req
 fn replies(take request: Request<Received>) -> Response<Received> { Replies.handle(request) }
 
 // `spare` is opened ahead, so that the first datagram doesn't wait for a name to be looked up.
-pub type Senders { shore: settings.Peer, spare: net.Socket?, sockets: Lru<net.Peer, net.Socket> }
+// `forgotten` counts addresses, and `freed_at` has that count for when each port was last given up.
+pub type Senders {
+  shore: settings.Peer,
+  spare: net.Socket?,
+  sockets: Lru<net.Peer, net.Socket>,
+  forgotten: Size = 0,
+  freed_at: Map<Int, Size> = Map(),
+}
 
 pub fn connect(shore: settings.Peer) -> net.Socket? {
   :ok(socket) = Udp.connect(shore.host, shore.port) else return none
@@ -29,6 +42,32 @@ pub fn connect(shore: settings.Peer) -> net.Socket? {
 
 pub fn Senders.new(shore: settings.Peer) -> Senders {
   Senders { shore, spare: connect(shore), sockets: Lru.new(max_senders, max_weight: max_senders) }
+}
+
+fn port_of(socket: net.Socket) -> Int {
+  LocalPort.of_socket(socket) else panic("an open socket has a port")
+}
+
+fn Senders.rest_of(self, socket: net.Socket) -> Int {
+  @forgotten - (@freed_at.get(port_of(socket)) else return full_rest)
+}
+
+// If no port that it draws has had its full rest, it takes the one that has rested longest.
+fn Senders.open_socket(edit self) -> net.Socket? {
+  var best = try (@spare.take() else connect(@shore))
+  for _ in 1..max_draws {
+    if @rest_of(best) >= full_rest { break }
+    other = connect(@shore) else break
+    if @rest_of(other) > @rest_of(best) { best = other }
+  }
+
+  best
+}
+
+fn Senders.forget_oldest(edit self) {
+  (_, socket) = @sockets.pop_oldest() else panic("it remembers an address")
+  @forgotten += 1
+  @freed_at[port_of(socket)] = @forgotten
 }
 
 // The first write may only report that an earlier datagram found nobody listening.
@@ -41,9 +80,10 @@ fn write(socket: net.Socket, payload: [u8]) -> Bool {
 pub fn Senders.send(edit self, ship_address: net.Peer, payload: [u8]) -> Bool {
   if @sockets.lookup(ship_address) is some(socket) { return write(socket, payload) }
 
-  socket = @spare.take() else connect(@shore) else return false
+  socket = @open_socket() else return false
   if not write(socket, payload) { return false }
 
+  if @sockets.size() == max_senders { @forget_oldest() }
   sender = Sender { ship_address, socket: socket.id() }
   _ = @sockets.put(ship_address, socket, weight: 1)
   _ = queue.put(opened, sender)
