@@ -100,6 +100,7 @@ Of a call:
 Of the live relay:
 
 - A datagram has the fate that it would have in a call that sent the same sizes at the same times. Nothing is sent on but the payloads that crossed, unchanged, and none before the relay's clock has reached its arrival time.
+- A datagram keeps its ship address while it crosses. Toward the ship, it's handed to that address and no other. Working out which address a reply is for is only tested.
 
 These are only tested:
 
@@ -110,6 +111,8 @@ These are only tested:
 - That answers are written out whole and in order, and are the same however late a caller reads them.
 - That a call is refused at the same point each time. Generated calls are played with the callers running at different speeds, and 32 calls are played at once on the built program.
 - That the live clock keeps real time, and that each datagram is read whole and goes to the right socket once, in order and without delay. On a simulated network that's checked to the millisecond, with both sides sending at once.
+- That the ship's sockets share one link, that each is a sender of its own and gets its own replies, and which of them are remembered. Drawn traffic from up to 300 sockets is compared with a plain model. The resting of ports is tried on the built program, with 60,000 addresses.
+- That the lines which are waiting when the relay is stopped get printed, if their reader comes within a second.
 
 That a connection begins and finishes each command in turn is checked on every command, as the relay runs.
 

@@ -35,6 +35,15 @@ pub fn Lane.send(
   claim identical(@sendings, old @sendings + [Sending { forecast, at: sent, payload: old payload }])
   claim result == replay(@sendings).fates.last() and @handed == old @handed
 
+  // A packet that's given an arrival time keeps its address, and so do those ahead of it.
+  claim @in_flight.items()
+    == old @in_flight.items() + match result {
+      :arrives(arrives) => [
+        Parcel { packet: Packet { sent, arrives, payload: old payload }, ship_address },
+      ]
+      :lost(_) => []
+    }
+
   fate = @link.carry(forecast, sent, payload.size)
   @sendings = proof_only(@sendings + [Sending { forecast, at: sent, payload }])
   if fate is :arrives(arrives) {
@@ -49,6 +58,8 @@ pub fn Lane.next_arrival(self) -> Ms? { @in_flight.first()?.packet.arrives }
 // Returns the next packet, if it has arrived by `now`.
 pub fn Lane.take_due(edit self, now: Int) -> Parcel? {
   claim identical(@sendings, old @sendings)
+  claim old @in_flight.items()
+    == if result is some(parcel) { [parcel] + @in_flight.items() } else { @in_flight.items() }
   claim if result is some(Parcel { packet, .. }) {
     @handed == old @handed + [packet]
       and packet.arrives <= now

@@ -91,6 +91,16 @@ pub fn Senders.send(edit self, ship_address: net.Peer, payload: [u8]) -> Bool {
 }
 
 fn Sender.pass_replies_on(self) {
+  // A reply is passed on unchanged, and only for the address whose socket it came to.
+  claim before receive(socket) { socket.id() == @socket }
+  claim before queue.put<Received>(_, reply) {
+    if reply is :datagram(payload, ship_address) {
+      ship_address == @ship_address
+        and last receive returned :datagram(received, _)
+        and payload == received
+    }
+  }
+
   while not tasks.is_canceled() {
     match receive(@socket) {
       :datagram(payload, _) => _ = queue.put(replies, :datagram(payload, @ship_address))
