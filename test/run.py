@@ -1,6 +1,6 @@
 #!/usr/bin/env python3
 """Tries the built relay on real sockets, with the example voyage and the largest inputs."""
-import contextlib, os, pathlib, shutil, socket, subprocess, threading, time
+import contextlib, os, pathlib, random, shutil, socket, subprocess, threading, time
 
 PORT = int(os.environ["PORT"])
 EXAMPLE = pathlib.Path(__file__).resolve().parent.parent / "example" / "fjord"
@@ -189,19 +189,23 @@ def late_replies_to_forgotten_addresses():
         assert len({sender for _, sender in heard}) == 900
 
 
-def more_ship_addresses_than_ports():
-    """None is turned away, and the shore doesn't soon see one under another's old port."""
+def fast_voyage():
     voyage = pathlib.Path("fast")
-    shutil.copytree(EXAMPLE, voyage)
+    shutil.copytree(EXAMPLE, voyage, dirs_exist_ok=True)
     (voyage / "satellites.csv").write_text(
         "time,satellite,azimuth,elevation,kbps,delay_ms\n"
         "2027-06-14T08:00:00Z,a,90,80,1000000,1\n2027-06-14T08:10:00Z,a,90,80,1000000,1\n"
     )
+    return voyage
+
+
+def more_ship_addresses_than_ports():
+    """None is turned away, and the shore doesn't soon see one under another's old port."""
     low, high = map(int, pathlib.Path("/proc/sys/net/ipv4/ip_local_port_range").read_text().split())
     least_gap = 20_000 if high - low >= 28_000 else (high - low) // 2
 
     last_seen = {}
-    with socket.socket(type=socket.SOCK_DGRAM) as shore, relay(voyage, *LIVE) as process:
+    with socket.socket(type=socket.SOCK_DGRAM) as shore, relay(fast_voyage(), *LIVE) as process:
         shore.bind(("127.0.0.1", PORT + 2))
         shore.settimeout(20)
         for first in range(0, 60_000, 100):
@@ -215,6 +219,39 @@ def more_ship_addresses_than_ports():
                 assert int(payload) == number and " SENT " in process.stdout.readline()
                 assert sender not in last_seen or number - last_seen[sender] > least_gap
                 last_seen[sender] = number
+
+
+def waiting_at(receiver):
+    with contextlib.suppress(BlockingIOError):
+        while True:
+            yield receiver.recvfrom(99, socket.MSG_DONTWAIT)
+
+
+def replies_while_overloaded():
+    """Addresses are forgotten and come back, while both sides send more than the relay can read."""
+    rng = random.Random(1)
+    with contextlib.ExitStack() as stack:
+        shore, *ships = (
+            stack.enter_context(socket.socket(type=socket.SOCK_DGRAM)) for _ in range(101)
+        )
+        shore.bind(("127.0.0.1", PORT + 2))
+        process = stack.enter_context(relay(fast_voyage(), *LIVE))
+        threading.Thread(target=process.stdout.read, daemon=True).start()
+        for ship in ships:
+            ship.connect(("127.0.0.1", PORT + 1))
+
+        heard, replies = [], [[] for _ in ships]
+        for first in range(0, 300_000, 100):
+            for number in rng.choices(range(100), k=100):
+                ships[number].send(b"%d" % number)
+            heard = (heard + list(waiting_at(shore)))[-200:]
+            for serial, (payload, sender) in enumerate(rng.choices(heard, k=100) if heard else []):
+                shore.sendto(b"%s %d" % (payload, first + serial), sender)
+            for ship, got in zip(ships, replies):
+                got += [tuple(map(int, payload.split())) for payload, _ in waiting_at(ship)]
+
+    for number, got in enumerate(replies):
+        assert {owner for owner, _ in got} == {number} and got == sorted(set(got))
 
 
 def last_lines_at_shutdown():
@@ -241,4 +278,5 @@ live_datagrams()
 live_datagrams_while_nobody_reads_the_journal()
 late_replies_to_forgotten_addresses()
 more_ship_addresses_than_ports()
+replies_while_overloaded()
 last_lines_at_shutdown()
