@@ -34,7 +34,7 @@ The relay looks at the sky once a second. In these rules, a satellite is "hidden
 - A caller that sends commands after `JOIN` and then closes its connection looks like one that's waiting for its answers. It keeps its side for the ten minutes, and a partner that joins by then gets its packets.
 - A side of a call can be taken only once. The call's name is free again when both callers have left.
 - A caller is disconnected after ten minutes of silence between commands, of leaving its answers unread once the network's buffers are full, or of waiting for a partner to join. The relay takes 64 connections.
-- A reply to a forgotten ship address takes no time on the link, and no line is printed for it. If that address sends again, the shore sees a new sender.
+- A reply to a forgotten ship address takes no time on the link, and no line is printed for it. That includes one that was still waiting to be read when the address was forgotten. If that address sends again, the shore sees a new sender.
 - Replies to different ship addresses that are waiting to be read at the same moment may take the link in either order. The printed lines give the order.
 - A name in `--live-shore` is looked up again for each new ship address, and live datagrams wait for that. Give a numeric address if lookups are slow, or if the name stands for several servers.
 - The live voyage runs once, and after its end every datagram is lost.

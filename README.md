@@ -111,7 +111,7 @@ These are only tested:
 - That answers are written out whole and in order, and are the same however late a caller reads them.
 - That a call is refused at the same point each time. Generated calls are played with the callers running at different speeds, and 32 calls are played at once on the built program.
 - That the live clock keeps real time, and that each datagram is read whole and goes to the right socket once, in order and without delay. On a simulated network that's checked to the millisecond, with both sides sending at once.
-- That the ship's sockets share one link, that each is a sender of its own and gets its own replies, and which of them are remembered. Drawn traffic from up to 300 sockets is compared with a plain model. The resting of ports is tried on the built program, with 60,000 addresses.
+- That the ship's sockets share one link, that each is a sender of its own and gets its own replies, and which of them are remembered. Drawn traffic from up to 300 sockets is compared with a plain model. The resting of ports is tried on the built program, with 60,000 addresses, and so is the order of replies under overload.
 - That the lines which are waiting when the relay is stopped get printed, if their reader comes within a second.
 
 That a connection begins and finishes each command in turn is checked on every command, as the relay runs.

@@ -7,13 +7,13 @@ import queue { Queue }
 import settings
 import tasks
 import ./call { Payload, Side }
-import ./datagram { Received, receive }
+import ./datagram { receive }
 import ./forecast { Forecast }
 import ./journal
 import ./lane { Lane }
 import ./protocol
 import ./route { Ms }
-import ./senders { Opened, Replies, Sender, Senders }
+import ./senders { Opened, Replies, Reply, Sender, Senders }
 
 // With room for only one, a burst from the shore is read too slowly, and more of it overflows.
 const max_waiting_replies = 64
@@ -101,7 +101,7 @@ fn carry_datagrams(ends: Ends, forecast: Forecast, start: Ms) {
     passage.deliver_due(ends.ship)
     (from_ship, from_shore) = tasks.limit_waits(
       passage.time_to_next_arrival(),
-      () => tasks.race(() => receive(ends.ship), senders.next_reply),
+      () => tasks.race(() => receive(ends.ship), () => passage.senders.next_reply()),
     )
 
     if from_ship is :broken or from_shore is :broken { return }
@@ -133,7 +133,7 @@ pub fn relay(ends: Ends, forecast: Forecast, start: Ms) {
   claim never uses Console
   claim never uses Stdout
 
-  with Opened = Queue<Sender>.new(1), Replies = Queue<Received>.new(max_waiting_replies) {
+  with Opened = Queue<Sender>.new(1), Replies = Queue<Reply>.new(max_waiting_replies) {
     tasks.cancel_when(() => carry_datagrams(ends, forecast, start), senders.read_replies)
   }
 }

@@ -16,14 +16,15 @@ const full_rest = 20_000
 const max_draws = 64
 
 pub type Sender { ship_address: net.Peer, socket: net.SocketId }
+pub type Reply { to: Sender, received: Received }
 
 // Each socket that's opened is read by a task of its own, which waits its turn to pass a reply on.
 pub shared port Opened = Queue<Sender> { handle }
-pub shared port Replies = Queue<Received> { handle }
+pub shared port Replies = Queue<Reply> { handle }
 
 fn opened(take request: Request<Sender>) -> Response<Sender> { Opened.handle(request) }
 
-fn replies(take request: Request<Received>) -> Response<Received> { Replies.handle(request) }
+fn replies(take request: Request<Reply>) -> Response<Reply> { Replies.handle(request) }
 
 // `spare` is opened ahead, so that the first datagram doesn't wait for a name to be looked up.
 // `forgotten` counts addresses, and `freed_at` has that count for when each port was last given up.
@@ -90,27 +91,19 @@ pub fn Senders.send(edit self, ship_address: net.Peer, payload: [u8]) -> Bool {
   true
 }
 
+// Ends when the socket is closed, as it is when its address is forgotten.
 fn Sender.pass_replies_on(self) {
-  // A reply is passed on unchanged, and only for the address whose socket it came to.
+  // A reply is passed on unchanged, and only for the sender whose socket it came to.
   claim before receive(socket) { socket.id() == @socket }
-  claim before queue.put<Received>(_, reply) {
-    if reply is :datagram(payload, ship_address) {
-      ship_address == @ship_address
-        and last receive returned :datagram(received, _)
-        and payload == received
-    }
+  claim before queue.put<Reply>(_, reply) {
+    reply.to == self and last receive returned received and reply.received == received
   }
 
   while not tasks.is_canceled() {
-    match receive(@socket) {
-      :datagram(payload, _) => _ = queue.put(replies, :datagram(payload, @ship_address))
-      :nothing => {}
-      :broken => {
-        // A socket that has no port was closed when its address was forgotten.
-        if LocalPort.of_socket(@socket) is not none { _ = queue.put(replies, :broken) }
-        return
-      }
-    }
+    received = receive(@socket)
+    is_last = received is :broken
+    _ = queue.put(replies, Reply { to: self, received })
+    if is_last { return }
   }
 }
 
@@ -124,7 +117,22 @@ pub fn read_replies() {
   )
 }
 
-// Waits for a datagram from the shore, and returns it with the ship address that it's for.
-pub fn next_reply() -> Received {
-  if queue.pop(replies) is :ok(reply) { reply } else { :nothing }
+fn Senders.remembers(self, sender: Sender) -> Bool {
+  index = @sockets.peek_index(sender.ship_address) else return false
+  @sockets.value(index).id() == sender.socket
+}
+
+// Waits for a datagram from the shore, and returns it with the ship address that it's for. One for
+// a sender that's been forgotten since is dropped, or it could follow a later one to that address.
+pub fn Senders.next_reply(self) -> Received {
+  while queue.pop(replies) is :ok(Reply { to, received }) {
+    if not @remembers(to) { continue }
+    match received {
+      :datagram(payload, _) => return :datagram(payload, to.ship_address)
+      :nothing => {}
+      :broken => return :broken
+    }
+  }
+
+  :nothing
 }
