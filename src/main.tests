@@ -564,6 +564,16 @@ test "a stranger's datagram doesn't draw a reply away" {
   })
 }
 
+test "a ship address is still remembered after fifty minutes of silence" {
+  with_ship_sockets(1, (ships, shore) => {
+    write(ships[0], "hello")
+    heard = hear(shore)
+    wait(50m)
+    echo(shore, heard)
+    expect texts_heard(ships) == [["hello"]]
+  })
+}
+
 test "the ship's sockets share one link" {
   sockets = each(1, 4)
   with_ship_sockets(sockets, (ships, _) => {
