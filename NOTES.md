@@ -1,7 +1,7 @@
 # Notes
 
 ## Open questions
-- Is it enough that a forgotten ship address's port rests for 20,000 more addresses? The shore knows a sender only by its port, and a machine has about 28,000. So "never turns a new one away" and rule 5 can't both hold for ever: a reply that comes after that many could reach another ship socket. A machine with fewer ports reuses them sooner, taking the one that has rested longest of 64 that it draws. Refusing new addresses once the ports are used up would keep rule 5 without a limit.
+- Should a promised call be able to jam? The link carries all of its packets, but a scripted call still holds at most 16 MB each way, unread or in flight. Reading as it goes avoids that, unless the packets in flight alone take 16 MB both ways, as they do at 224,000 kbps over a 600 ms link. Then both callers are refused with `jammed`, as they always were. So rule 7 can't hold there together with rule 8 and "every old answer is as before". The windows are listed, and the limit stays. Live datagrams have no such limit.
 
 ## Rules that must always hold
 The relay looks at the sky once a second. In these rules, a satellite is "hidden" for the whole of a second if it's hidden at the start of that second, and otherwise for none of it. So an outage that falls between two looks isn't one.
@@ -12,6 +12,8 @@ The relay looks at the sky once a second. In these rules, a satellite is "hidden
 4. Every outage is listed, and nothing is listed that isn't one.
 5. A packet that crosses reaches the other caller once, unchanged and in order, and nobody else. A live reply reaches the ship socket that it was meant for, and no other.
 6. However many sockets send, each live datagram has the fate that it would have in one call that sent the same sizes at the same times.
+7. A promised call gets through. Where a call fits, on an idle link, every packet arrives, both ways, if each is sent no sooner than the one before would finish at the call's `kbps` (headers included) and the last would finish within its `length`.
+8. Every window that a call fits in is listed, and nothing else. A date is `none` only if no start fits, and no time fits more dates than the usual one.
 
 ## Other rules
 - A blocked packet is lost, not held.
@@ -34,7 +36,11 @@ The relay looks at the sky once a second. In these rules, a satellite is "hidden
 - A caller that sends commands after `JOIN` and then closes its connection looks like one that's waiting for its answers. It keeps its side for the ten minutes, and a partner that joins by then gets its packets.
 - A side of a call can be taken only once. The call's name is free again when both callers have left.
 - A caller is disconnected after ten minutes of silence between commands, of leaving its answers unread once the network's buffers are full, or of waiting for a partner to join. The relay takes 64 connections.
+- For `DAILY`, the voyage ends at `voyage_ms`, which leaves out any last fraction of a second. A start that's before the departure never fits, even on a date that counts.
+- If `first` and `last` are the same, each date has that one start. A zone of `-00:00` is UTC.
+- A zone can put a date just outside the years 0 to 9999. Its year is then written as `-0001` or `10000`.
 - A reply to a forgotten ship address takes no time on the link, and no line is printed for it. That includes one that was still waiting to be read when the address was forgotten. If that address sends again, the shore sees a new sender.
+- A forgotten ship address's port rests until 20,000 more addresses have been forgotten, and rule 5 doesn't cover a reply that's later than that. A machine with fewer than Linux's usual 28,000 ports reuses them sooner, taking the one that has rested longest of 64 that it draws.
 - Replies to different ship addresses that are waiting to be read at the same moment may take the link in either order. The printed lines give the order.
 - A name in `--live-shore` is looked up again for each new ship address, and live datagrams wait for that. Give a numeric address if lookups are slow, or if the name stands for several servers.
 - The live voyage runs once, and after its end every datagram is lost.
