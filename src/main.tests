@@ -81,6 +81,9 @@ test "a line that can't be obeyed is refused, and ends the connection" {
     ("LOOK 100000", "bad_time"),
     ("LOOK 99999999999999999999", "bad_time"),
     ("NEXT 100001", "bad_time"),
+    ("WINDOWS 300000 256", "bad_command"),
+    ("WINDOWS 300000 256 150 1", "bad_command"),
+    ("WINDOWS 0 256 150", "bad_plan"),
     ("JOIN a/b ship", "bad_name"),
     ("JOIN a boat", "bad_command"),
     ("SEND 0 100%", "bad_payload"),
@@ -606,5 +609,60 @@ test "live options that make no sense are refused" {
   flags = each("--live-listen 127.0.0.1:8091", "--live-shore 127.0.0.1:9000", "--live-from 100000")
   with_relay(autostart: false, () => {
     expect scenarios.run_command("--voyage trip --listen 127.0.0.1:8090 {flags}").exit_code == 2
+  })
+}
+
+test "WINDOWS lists the example's windows that a call fits in" {
+  with_example(() => {
+    expect send("planner", "WINDOWS 300000 256 150\n").lines() == [
+      "WINDOW 1 from=188000 until=900000 utc=2027-06-14T08:03:08.000Z kbps=704 delay_ms=40 then=slow",
+      "WINDOW 2 from=1703000 until=2100000 utc=2027-06-14T08:28:23.000Z kbps=704 delay_ms=40 then=outage",
+      "WINDOW 3 from=2987000 until=3600000 utc=2027-06-14T08:49:47.000Z kbps=704 delay_ms=40 then=voyage_over",
+      "END windows=3",
+    ]
+    expect send("planner", "WINDOWS 768959 176 40\n").lines() == [
+      "WINDOW 1 from=158000 until=927000 utc=2027-06-14T08:02:38.000Z kbps=176 delay_ms=40 then=outage",
+      "END windows=1",
+    ]
+    for plan in ["768960 176 40", "1 705 40", "1 1 39"] {
+      expect send("planner", "WINDOWS {plan}\n") == "END windows=0\n"
+    }
+  })
+}
+
+// Three days at anchor, with a satellite overhead now and then.
+fn with_anchorage(scene: fn()) {
+  route = """
+    time,latitude,longitude,heading
+    2027-06-14T08:00:00Z,78.002,15.2,0
+    2027-06-17T08:00:00Z,78.002,15.2,0
+    """
+  satellites = """
+    time,satellite,azimuth,elevation,kbps,delay_ms
+    2027-06-14T16:00:00Z,a,90,80,704,40
+    2027-06-14T16:40:00Z,a,90,80,704,40
+    2027-06-15T16:20:00Z,b,90,80,704,40
+    2027-06-15T17:00:00Z,b,90,80,704,40
+    2027-06-16T18:00:00Z,c,90,80,704,40
+    2027-06-16T18:20:00Z,c,90,80,704,40
+    2027-06-16T23:50:00Z,d,90,80,704,40
+    2027-06-17T00:30:00Z,d,90,80,704,40
+    2027-06-15T16:45:00Z,e,90,80,4000,600
+    2027-06-15T16:50:00Z,e,90,80,4000,600
+    """
+  with_relay(route, satellites, example_ship, example_terrain, flags: ["--max-gap", "1h"], scene)
+}
+
+test "a faster satellite ends a window, unless the call can bear its delay" {
+  with_anchorage(() => {
+    for (delay, second) in [
+      (150, "until=117900000 utc=2027-06-15T16:20:00.000Z kbps=704 delay_ms=40 then=slow"),
+      (600, "until=118800000 utc=2027-06-15T16:20:00.000Z kbps=704 delay_ms=600 then=outage"),
+    ] {
+      answer = send("planner", "WINDOWS 900000 256 {delay}\n")
+      lines = answer.lines()
+      expect lines.size == 5 and lines[4] == "END windows=4"
+      expect lines[1] == "WINDOW 2 from=116400000 {second}"
+    }
   })
 }

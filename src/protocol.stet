@@ -7,8 +7,10 @@ import ./link { Fate }
 import ./outages { Cause }
 import ./route { Ms }
 import ./ship { Ship }
+import ./sky { DelayMs, Kbps }
 import ./sphere { Point }
 import ./view { Sight, View }
+import ./windows { LengthMs, Plan, Window }
 
 // There's room for the largest payload with every byte escaped.
 pub const max_line_size = 3 * link.max_payload_size + 64
@@ -18,6 +20,7 @@ const unescaped = ascii_set_where(c => c is ' '..='~' and c != '%')
 pub type Command =
   | outages
   | look(at: Ms)
+  | windows(plan: Plan)
   | join(name: Text, side: Side)
   | send(at: Ms, payload: Payload)
   | next(until: Ms)
@@ -30,6 +33,7 @@ pub table Refusal | message: Str {
   bad_time        | "a time is a whole number of milliseconds, within the voyage"
   bad_name        | "a call's name is letters, digits, dots, dashes or underscores"
   bad_payload     | "a payload is at most 65507 bytes, and each % in it begins an escape"
+  bad_plan        | "a length is 1 to 86400000 ms, a rate 1 to 1000000 kbps and a delay 1 to 60000 ms"
   line_too_long   | "the line is too long"
   server_full     | "the relay is full"
   not_joined      | "join a call first"
@@ -67,6 +71,14 @@ fn parse_send(arguments: [u8], end: Ms) -> Command fails Refusal {
   :send(parse_time(at, end), Payload.of(bytes) else fail :bad_payload)
 }
 
+fn parse_plan(length: [u8], kbps: [u8], delay: [u8]) -> Plan? {
+  Plan {
+    length_ms: try LengthMs.of(try length.parse_digits(10)),
+    kbps: try Kbps.of(try kbps.parse_digits(10)),
+    delay_ms: try DelayMs.of(try delay.parse_digits(10)),
+  }
+}
+
 // `end` is when the voyage is over.
 pub fn parse(line: [u8], end: Ms) -> Command fails Refusal {
   if line.strip_prefix("SEND ") is some(arguments) { return parse_send(arguments, end) }
@@ -74,6 +86,8 @@ pub fn parse(line: [u8], end: Ms) -> Command fails Refusal {
   match line.words().list() {
     ["OUTAGES"] => :outages
     ["LOOK", at] => :look(parse_time(at, end - 1))
+    ["WINDOWS", length, kbps, delay] =>
+      :windows(parse_plan(length, kbps, delay) else fail :bad_plan)
     ["JOIN", name, side] => parse_join(name, side)
     ["NEXT", until] => :next(parse_time(until, end))
     ["WAIT", until] => :wait(parse_time(until, end))
@@ -177,4 +191,10 @@ pub fn outage_lines(forecast: Forecast) -> Text {
   }
 
   lines + "END outages={number} down_ms={down_seconds * 1000} voyage_ms={forecast.length_ms()}\n"
+}
+
+pub fn window_line(forecast: Forecast, number: Int, window: Window) -> Text {
+  Window { from, until, kbps, delay_ms, then } = window
+  utc = forecast.voyage.route.time_at(from)
+  "WINDOW {number} from={from * 1000} until={until * 1000} utc={utc} kbps={kbps} delay_ms={delay_ms} then={then.name}\n"
 }

@@ -57,3 +57,26 @@ test "every byte of a payload is read back from its PACKET line, even a space at
   expect escaped.bytes.all(c => c is ' '..='~')
   expect parse("SEND 1 {escaped}", 10) == :send(1, payload)
 }
+
+test "a plan is read up to its limits, and refused beyond them" {
+  expect parse("WINDOWS 1 1 1", 10) == :windows(Plan { length_ms: 1, kbps: 1, delay_ms: 1 })
+  expect parse("WINDOWS 86400000 1000000 60000", 10)
+    == :windows(Plan { length_ms: 86_400_000, kbps: 1_000_000, delay_ms: 60_000 })
+  for plan in [
+    "0 1 1",
+    "1 0 1",
+    "1 1 0",
+    "86400001 1 1",
+    "1 1000001 1",
+    "1 1 60001",
+    "1 4294967297 1",
+    "1 1 65537",
+    "99999999999999999999 1 1",
+    "-1 1 1",
+    "1 +1 1",
+    "1 1 1.5",
+    "5m 1 1",
+  ] {
+    expect parse("WINDOWS {plan}", 10) fails :bad_plan
+  }
+}

@@ -8,7 +8,8 @@ import ./exchange { Caller, NoPartner }
 import ./forecast { Forecast }
 import ./outbox { Outbox }
 import ./protocol { Refusal }
-import ./route { Ms }
+import ./route { Ms, Second }
+import ./windows { Plan }
 
 // How long a caller may go without sending a command, or without reading its answers.
 const patience = 10m
@@ -62,6 +63,7 @@ fn answer_commands(edit connection: Connection, edit answers: Outbox, briefing: 
     match protocol.parse(line, forecast.length_ms()) {
       :outages => answers.send(edit connection, briefing.outage_lines)
       :look(at) => answers.send(edit connection, protocol.look_lines(forecast, at))
+      :windows(plan) => list_windows(edit connection, edit answers, forecast, plan)
       :join(name, side) => {
         if caller is not none { fail Refusal.already_joined }
         caller = exchange.join(edit connection, edit answers, name, side)
@@ -80,6 +82,17 @@ fn answer_commands(edit connection: Connection, edit answers: Outbox, briefing: 
       }
     }
   }
+}
+
+fn list_windows(edit connection: Connection, edit answers: Outbox, forecast: Forecast, plan: Plan) {
+  var count = 0, after: Second = 0
+  while windows.next_fitting(forecast, plan, after) is some(window) {
+    count += 1
+    after = window.until
+    answers.send(edit connection, protocol.window_line(forecast, count, window))
+  }
+
+  answers.send(edit connection, "END windows={count}\n")
 }
 
 fn joined(caller: Caller?) -> read Caller { caller else fail Refusal.not_joined }
