@@ -1,5 +1,6 @@
 // A voyage that's small enough to work out by hand. For 100 seconds, the ship sails north from
 // the equator at 0.0001° a second, which is 11 m.
+import random
 import ./grid
 import ./route
 import ./ship
@@ -58,4 +59,36 @@ pub fn fjord(satellites: Str = satellites_csv, vessel: Str = ship_json) -> Voyag
     terrain: grid.parse(terrain_asc),
     route: planned,
   }
+}
+
+// The ship lies still in open water, and `passes` satellites stand overhead, each for a drawn time.
+// Those begin and end on multiples of `grain` from the departure, so a coarse one gives many ties.
+pub fn drawn_anchorage(
+  edit rng: random.Rng,
+  departure: Moment,
+  length: Duration,
+  passes: Int,
+  grain: Duration = 1s,
+) -> Voyage {
+  var table = "time,satellite,azimuth,elevation,kbps,delay_ms\n"
+  grains = length / grain + 1
+  for name in 0..passes {
+    from = departure + grain * rng.below(grains)
+    until = from + grain * (1 + rng.below(2 * grains / passes + 1))
+    service = "{rates[rng.below(rates.size)]},{delays[rng.below(delays.size)]}"
+    for time in [from, until] { table.add("{timestamp(time)},s{name},0,80,{service}\n") }
+  }
+
+  planned = route.parse(
+    "time,latitude,longitude,heading\n{timestamp(departure)},9,9,0\n{timestamp(departure + length)},9,9,0\n"
+  )
+  Voyage { ..fjord(), sky: sky.parse(table, planned, 2400h), route: planned }
+}
+
+pub const rates = [7, 256, 257, 704]
+pub const delays = [1, 40, 41, 999]
+
+// A Moment's own text leaves out the microseconds.
+fn timestamp(time: Moment) -> Text {
+  "{"{time}".trim_suffix("Z")}{time.micros().floor_mod(1000).zero_pad(3)}Z"
 }

@@ -107,6 +107,17 @@ def longest_voyage_and_largest_packets():
         assert too_long[0].startswith("ERROR line_too_long")
 
 
+def promised_call():
+    """It takes just 256 kbps, from the last start that fits in the example's second window."""
+    sends = "".join(f"SEND {1_799_849 + 20 * i} {'x' * 612}\n" for i in range(15_000))
+    with relay(EXAMPLE):
+        answers = play(*(f"JOIN a {side}\n{sends}WAIT 2099999\nBYE\n" for side in ("ship", "shore")))
+
+    for answer in answers:
+        assert [line.split()[0] for line in answer[1:-2]] == ["SENT"] * 15_000 + ["PACKET"] * 15_000
+        assert answer[15_000] == "SENT arrives=2099877"
+
+
 def script_sent_before_any_reading():
     """README.md's `talk` does this. The script is the longest that a caller may send that way."""
     lines = [f"SEND {at} {'x' * 240}\n" for at in range(0, 3_600_000, 14)]
@@ -273,6 +284,7 @@ def last_lines_at_shutdown():
 
 full_relay_on_the_example()
 longest_voyage_and_largest_packets()
+promised_call()
 script_sent_before_any_reading()
 live_datagrams()
 live_datagrams_while_nobody_reads_the_journal()
