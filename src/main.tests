@@ -84,6 +84,12 @@ test "a line that can't be obeyed is refused, and ends the connection" {
     ("WINDOWS 300000 256", "bad_command"),
     ("WINDOWS 300000 256 150 1", "bad_command"),
     ("WINDOWS 0 256 150", "bad_plan"),
+    ("DAILY 300000 256 150 10:00 11:00", "bad_command"),
+    ("DAILY 0 256 150 10:00 11:00 +02:00", "bad_plan"),
+    ("DAILY 300000 256 150 10:00 24:00 +02:00", "bad_plan"),
+    ("DAILY 300000 256 150 9:00 11:00 +02:00", "bad_plan"),
+    ("DAILY 300000 256 150 10:00 11:00 02:00", "bad_plan"),
+    ("DAILY 300000 256 150 10:00 11:00 +14:01", "bad_plan"),
     ("JOIN a/b ship", "bad_name"),
     ("JOIN a boat", "bad_command"),
     ("SEND 0 100%", "bad_payload"),
@@ -664,5 +670,67 @@ test "a faster satellite ends a window, unless the call can bear its delay" {
       expect lines.size == 5 and lines[4] == "END windows=4"
       expect lines[1] == "WINDOW 2 from=116400000 {second}"
     }
+  })
+}
+
+test "DAILY finds a time on the example, and lists no date whose hours miss the voyage" {
+  with_example(() => {
+    expect send("planner", "DAILY 300000 256 150 10:00 11:00 +02:00\n").lines() == [
+      "DAY 2027-06-14 usual time=10:07 from=420000 spare_ms=179849",
+      "END time=10:07 usual=1 moved=0 none=0",
+    ]
+    expect send("planner", "DAILY 300000 256 150 11:00 12:00 +02:00\n")
+      == "END time=none usual=0 moved=0 none=0\n"
+  })
+}
+
+test "DAILY keeps the usual time where it can, and otherwise moves the call or gives it up" {
+  with_anchorage(() => {
+    expect send("planner", "DAILY 900000 256 150 17:00 21:00 +02:00\n").lines() == [
+      "DAY 2027-06-14 usual time=18:22 from=30120000 spare_ms=179849",
+      "DAY 2027-06-15 usual time=18:22 from=116520000 spare_ms=120000",
+      "DAY 2027-06-16 moved time=20:02 from=208920000 spare_ms=120000",
+      "END time=18:22 usual=2 moved=1 none=0",
+    ]
+    expect send("planner", "DAILY 1200000 256 150 17:00 21:00 +02:00\n").lines() == [
+      "DAY 2027-06-14 usual time=18:10 from=29400000 spare_ms=599849",
+      "DAY 2027-06-15 moved time=18:22 from=116520000 spare_ms=120000",
+      "DAY 2027-06-16 none longest_ms=1199849",
+      "END time=18:10 usual=1 moved=1 none=1",
+    ]
+    expect send("planner", "DAILY 900000 256 150 07:00 07:30 +00:00\n").lines() == [
+      "DAY 2027-06-15 none longest_ms=0",
+      "DAY 2027-06-16 none longest_ms=0",
+      "DAY 2027-06-17 none longest_ms=0",
+      "END time=none usual=0 moved=0 none=3",
+    ]
+  })
+}
+
+test "hours that run past midnight belong to the date on which they begin" {
+  with_anchorage(() => {
+    for (hours, time) in [("23:00 01:00 +00:00", "00:02"), ("20:00 21:00 -03:30", "20:32")] {
+      expect send("planner", "DAILY 900000 256 150 {hours}\n").lines() == [
+        "DAY 2027-06-14 none longest_ms=0",
+        "DAY 2027-06-15 none longest_ms=0",
+        "DAY 2027-06-16 usual time={time} from=230520000 spare_ms=720000",
+        "END time={time} usual=1 moved=0 none=2",
+      ]
+    }
+  })
+}
+
+test "WINDOWS and DAILY answer the same during a call, and move no clock" {
+  questions = "WINDOWS 5000 80 100\nDAILY 5000 80 100 08:00 08:01 +00:00\n"
+  with_relay(() => {
+    before = send("planner", questions)
+    expect before.contains("END windows=3\n") and before.ends_with(" usual=1 moved=0 none=0\n")
+
+    join_both("a")
+    expect send("a-shore", "NEXT 9000\n") == ""
+    expect send("a-ship", questions) == before and receive("a-shore") == ""
+    expect send("a-ship", "SEND 0 hi\n") == "SENT arrives=103\n"
+    expect send("a-shore", "{questions}SEND 103 ho\n")
+      == "PACKET sent=0 arrives=103 hi\n{before}SENT arrives=206\n"
   })
 }

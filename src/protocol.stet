@@ -1,6 +1,8 @@
 // The lines that callers send, and the lines that they get back. README.md describes them.
+import time { Date }
 import ./angles { Bearing, Direction, degree, to_degrees }
 import ./call { CallError, Packet, Payload, Side }
+import ./daily { Booking, Hours, MinuteOfDay, Turn, Zone }
 import ./forecast { Forecast }
 import ./input
 import ./link { Fate }
@@ -21,6 +23,7 @@ pub type Command =
   | outages
   | look(at: Ms)
   | windows(plan: Plan)
+  | daily(plan: Plan, hours: Hours)
   | join(name: Text, side: Side)
   | send(at: Ms, payload: Payload)
   | next(until: Ms)
@@ -33,7 +36,7 @@ pub table Refusal | message: Str {
   bad_time        | "a time is a whole number of milliseconds, within the voyage"
   bad_name        | "a call's name is letters, digits, dots, dashes or underscores"
   bad_payload     | "a payload is at most 65507 bytes, and each % in it begins an escape"
-  bad_plan        | "a length is 1 to 86400000 ms, a rate 1 to 1000000 kbps and a delay 1 to 60000 ms"
+  bad_plan        | "a length, rate, delay, time of day or zone is malformed or out of range"
   line_too_long   | "the line is too long"
   server_full     | "the relay is full"
   not_joined      | "join a call first"
@@ -79,6 +82,22 @@ fn parse_plan(length: [u8], kbps: [u8], delay: [u8]) -> Plan? {
   }
 }
 
+// Reads exactly HH:MM.
+fn parse_clock(word: [u8]) -> MinuteOfDay? {
+  if word.size != 5 or word[2] != ':' { return none }
+  (hour, minute) = (try word[..2].parse_digits(10), try word[3..].parse_digits(10))
+  if minute < 60 { MinuteOfDay.of(hour * 60 + minute) } else { none }
+}
+
+fn parse_zone(word: [u8]) -> Zone? {
+  if word.strip_prefix("+") is some(ahead) { return Zone.of(try parse_clock(ahead)) }
+  Zone.of(-(try parse_clock(try word.strip_prefix("-"))))
+}
+
+fn parse_hours(first: [u8], last: [u8], zone: [u8]) -> Hours? {
+  Hours { first: try parse_clock(first), last: try parse_clock(last), zone: try parse_zone(zone) }
+}
+
 // `end` is when the voyage is over.
 pub fn parse(line: [u8], end: Ms) -> Command fails Refusal {
   if line.strip_prefix("SEND ") is some(arguments) { return parse_send(arguments, end) }
@@ -88,6 +107,10 @@ pub fn parse(line: [u8], end: Ms) -> Command fails Refusal {
     ["LOOK", at] => :look(parse_time(at, end - 1))
     ["WINDOWS", length, kbps, delay] =>
       :windows(parse_plan(length, kbps, delay) else fail :bad_plan)
+    ["DAILY", length, kbps, delay, first, last, zone] => :daily(
+      parse_plan(length, kbps, delay) else fail :bad_plan,
+      parse_hours(first, last, zone) else fail :bad_plan,
+    )
     ["JOIN", name, side] => parse_join(name, side)
     ["NEXT", until] => :next(parse_time(until, end))
     ["WAIT", until] => :wait(parse_time(until, end))
@@ -197,4 +220,50 @@ pub fn window_line(forecast: Forecast, number: Int, window: Window) -> Text {
   Window { from, until, kbps, delay_ms, then } = window
   utc = forecast.voyage.route.time_at(from)
   "WINDOW {number} from={from * 1000} until={until * 1000} utc={utc} kbps={kbps} delay_ms={delay_ms} then={then.name}\n"
+}
+
+// A zone can put a date outside the years that a Date holds. The calendar repeats every 400 years.
+fn date_text(days_since_1970: Int) -> Text {
+  cycle_days = 146_097
+  date = Date.from_day_number(days_since_1970.floor_mod(cycle_days))
+  year = date.year + 400 * days_since_1970.floor_div(cycle_days)
+  "{year.zero_pad(if year < 0 { 5 } else { 4 })}-{date.month.zero_pad(2)}-{date.day.zero_pad(2)}"
+}
+
+expect [-719_529, -719_528, -1, 0, 11_016, 2_932_897].map(date_text)
+  == ["-0001-12-31", "0000-01-01", "1969-12-31", "1970-01-01", "2000-02-29", "10000-01-01"]
+
+fn clock_text(hours: Hours, turn: Turn) -> Text {
+  minute = hours.time_of(turn)
+  "{(minute / 60).zero_pad(2)}:{(minute % 60).zero_pad(2)}"
+}
+
+fn booking_text(hours: Hours, booking: Booking) -> Text {
+  "time={clock_text(hours, booking.turn)} from={booking.from} spare_ms={booking.spare_ms}"
+}
+
+// The whole answer to DAILY.
+pub fn daily_lines(forecast: Forecast, plan: Plan, hours: Hours) -> Text {
+  timetable = daily.timetable(forecast, plan, hours)
+  var lines = "", usual = 0, moved = 0, missed = 0
+  for day in timetable.days {
+    lines.add("DAY {date_text(day.date)} ")
+    match day.verdict {
+      :usual(booking) => {
+        usual += 1
+        lines.add("usual {booking_text(hours, booking)}\n")
+      }
+      :moved(booking) => {
+        moved += 1
+        lines.add("moved {booking_text(hours, booking)}\n")
+      }
+      :no_start(longest_ms) => {
+        missed += 1
+        lines.add("none longest_ms={longest_ms}\n")
+      }
+    }
+  }
+
+  usual_time = timetable.usual.map(turn => clock_text(hours, turn)) else "none"
+  lines + "END time={usual_time} usual={usual} moved={moved} none={missed}\n"
 }

@@ -80,3 +80,23 @@ test "a plan is read up to its limits, and refused beyond them" {
     expect parse("WINDOWS {plan}", 10) fails :bad_plan
   }
 }
+
+test "the hours are read up to their limits, and refused in any other form" {
+  for (words, hours) in [
+    ("00:00 23:59 +14:00", Hours { first: 0, last: 1439, zone: 840 }),
+    ("23:59 00:00 -14:00", Hours { first: 1439, last: 0, zone: -840 }),
+    ("09:05 09:05 -00:00", Hours { first: 545, last: 545, zone: 0 }),
+  ] {
+    expect parse("DAILY 1 1 1 {words}", 10) is :daily(_, read_hours) and read_hours == hours
+  }
+
+  for time in ["24:00", "9:00", "09:0", "009:0", "09:60", "09.00", "+9:00", "09:-1", "09:00:00"] {
+    for words in ["{time} 10:00 +00:00", "10:00 {time} +00:00", "10:00 10:00 +{time}"] {
+      expect parse("DAILY 1 1 1 {words}", 10) fails :bad_plan
+    }
+  }
+
+  for zone in ["02:00", "+14:01", "-14:01", "+-02:00", "+0200", "Z", "+"] {
+    expect parse("DAILY 1 1 1 10:00 11:00 {zone}", 10) fails :bad_plan
+  }
+}

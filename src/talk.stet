@@ -64,6 +64,8 @@ fn answer_commands(edit connection: Connection, edit answers: Outbox, briefing: 
       :outages => answers.send(edit connection, briefing.outage_lines)
       :look(at) => answers.send(edit connection, protocol.look_lines(forecast, at))
       :windows(plan) => list_windows(edit connection, edit answers, forecast, plan)
+      :daily(plan, hours) =>
+        answers.send(edit connection, protocol.daily_lines(forecast, plan, hours))
       :join(name, side) => {
         if caller is not none { fail Refusal.already_joined }
         caller = exchange.join(edit connection, edit answers, name, side)
