@@ -1,4 +1,5 @@
 // Serves one connection: reads each command, and sends its answer.
+import cores
 import net
 import tasks
 import server/config
@@ -13,6 +14,9 @@ import ./windows { Plan }
 
 // How long a caller may go without sending a command, or without reading its answers.
 const patience = 10m
+
+// A voyage can have millions of windows, so a connection holds only this many at a time.
+const windows_per_batch = 10_000
 
 // Reading ahead can take three times its size. Few callers need any, so that memory isn't set aside
 // for each connection. If it runs short, reading ahead stops early and new callers are refused.
@@ -64,8 +68,9 @@ fn answer_commands(edit connection: Connection, edit answers: Outbox, briefing: 
       :outages => answers.send(edit connection, briefing.outage_lines)
       :look(at) => answers.send(edit connection, protocol.look_lines(forecast, at))
       :windows(plan) => list_windows(edit connection, edit answers, forecast, plan)
-      :daily(plan, hours) =>
-        answers.send(edit connection, protocol.daily_lines(forecast, plan, hours))
+      :daily(plan, hours) => {
+        answers.send(edit connection, search(() => protocol.daily_lines(forecast, plan, hours)))
+      }
       :join(name, side) => {
         if caller is not none { fail Refusal.already_joined }
         caller = exchange.join(edit connection, edit answers, name, side)
@@ -86,12 +91,22 @@ fn answer_commands(edit connection: Connection, edit answers: Outbox, briefing: 
   }
 }
 
+// A search of a long voyage runs on another thread, or it would hold up calls and live datagrams.
+fn search<R: Copy + Owned>(work: pure fn() -> R) -> R {
+  cores.compute(work) else fail EndReason.aborted
+}
+
 fn list_windows(edit connection: Connection, edit answers: Outbox, forecast: Forecast, plan: Plan) {
   var count = 0, after: Second = 0
-  while windows.next_fitting(forecast, plan, after) is some(window) {
-    count += 1
-    after = window.until
-    answers.send(edit connection, protocol.window_line(forecast, count, window))
+  loop {
+    batch = search(() => windows.fitting(forecast, plan, after, windows_per_batch))
+    for window in batch {
+      count += 1
+      after = window.until
+      answers.send(edit connection, protocol.window_line(forecast, count, window))
+    }
+
+    if batch.size < windows_per_batch { break }
   }
 
   answers.send(edit connection, "END windows={count}\n")

@@ -49,18 +49,17 @@ pub fn Window.longest_ms(self, plan: Plan, start: Int) -> Int {
   @until * 1000 - 1 - plan.delay_ms - start
 }
 
-// Returns the first window that the call fits in, of those that end later than `after`. A voyage
-// can have millions, so they're found one at a time.
-pub fn next_fitting(forecast: Forecast, plan: Plan, after: Second) -> Window? {
-  var second = after
-  while second < forecast.services.size {
+// Returns the first `limit` windows that the call fits in, of those that end later than `after`.
+pub fn fitting(forecast: Forecast, plan: Plan, after: Second, limit: Size) -> List<Window> {
+  var found = List<Window>(), second = after
+  while second < forecast.services.size and found.size < limit {
     if around(forecast, plan, second) is some(window) {
-      if window.longest_ms(plan, window.from * 1000) >= plan.length_ms { return window }
+      if window.longest_ms(plan, window.from * 1000) >= plan.length_ms { found.push(window) }
       second = window.until
     } else {
       second += 1
     }
   }
 
-  none
+  found
 }

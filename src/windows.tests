@@ -17,13 +17,13 @@ fn drawn_plan(edit rng: random.Rng) -> Plan {
   }
 }
 
-fn all_fitting(forecast: Forecast, plan: Plan) -> List<Window> {
+fn all_fitting(forecast: Forecast, plan: Plan, batch_size: Size = 60) -> List<Window> {
   var found = List<Window>()
-  while next_fitting(forecast, plan, found.last()?.until else 0) is some(window) {
-    found.push(window)
+  loop {
+    batch = fitting(forecast, plan, found.last()?.until else 0, batch_size)
+    found.extend(batch)
+    if batch.size < batch_size { return found }
   }
-
-  found
 }
 
 // Returns the rate and the delay that LOOK shows.
@@ -65,7 +65,7 @@ test "the windows are the whole runs of seconds that LOOK shows to be good" (see
     }
   }
 
-  expect all_fitting(forecast, plan) == expected
+  for batch_size in [1, 2, 60] { expect all_fitting(forecast, plan, batch_size) == expected }
 }
 
 test "packets that keep to the plan all arrive, from a window's first start or its last" (
