@@ -707,6 +707,13 @@ test "DAILY keeps the usual time where it can, and otherwise moves the call or g
   })
 }
 
+test "a call is moved even to a start that has no time to spare" {
+  with_anchorage(() => {
+    expect send("planner", "DAILY 1199849 256 150 17:00 21:00 +02:00\n")
+      .contains("DAY 2027-06-16 moved time=20:00 from=208800000 spare_ms=0\n")
+  })
+}
+
 test "hours that run past midnight belong to the date on which they begin" {
   with_anchorage(() => {
     for (hours, time) in [("23:00 01:00 +00:00", "00:02"), ("20:00 21:00 -03:30", "20:32")] {
