@@ -13,10 +13,10 @@ pub type Loss = outage | congestion | voyage_over
 pub type Fate = arrives(at: Ms) | lost(Loss)
 
 // The transmitter's time is in microseconds, since a fast link sends many packets a millisecond.
-pub type Link { busy_until_us: Size = 0, pub readonly last_arrival: Ms = 0 }
+pub type Link { pub readonly busy_until_us: Size = 0, pub readonly last_arrival: Ms = 0 }
 
 // The millisecond from which nothing is being transmitted, and nothing is on its way.
-spec fn Link.idle_from(self) -> Int { max(@busy_until_us.ceil_div(1000), @last_arrival) }
+pub spec fn Link.idle_from(self) -> Int { max(@busy_until_us.ceil_div(1000), @last_arrival) }
 
 pub fn Link.new() -> Link {
   claim result.idle_from() == 0

@@ -28,6 +28,16 @@ pub spec fn is_window(forecast: Forecast, plan: Plan, from: Int, until: Int) -> 
     and not is_good(forecast, plan, until)
 }
 
+// Whether a call of this length fits at `start`, and still would if it were moved by `spare`,
+// earlier or later.
+pub spec fn fits(forecast: Forecast, plan: Plan, start: Int, length: Int, spare: Int) -> Bool {
+  any from: Int, until: Int {
+    is_window(forecast, plan, from, until)
+      and from * 1000 <= start - spare
+      and start + spare + length + plan.delay_ms < until * 1000
+  }
+}
+
 // Whether its rate, its delay and what follows it are as it says.
 spec fn Window.is_described(self, forecast: Forecast) -> Bool {
   services = forecast.services
