@@ -1,8 +1,10 @@
 // Chooses the time of day for a daily call, and says what becomes of it on each date.
-import ./forecast { Forecast }
-import ./windows { Plan, Window }
+part daily_rules
 
-pub const minutes_per_day = 24 * 60
+import ./forecast { Forecast }
+import ./windows { Plan, Window, fits, is_window }
+
+const minutes_per_day = 24 * 60
 const minute_ms = 60_000
 const day_ms = minutes_per_day * minute_ms
 
@@ -28,18 +30,29 @@ data Slot { spare_ms: Size?, longest_ms: Size }
 // A date that counts, with a slot for each turn.
 data Row { date: Int, slots: List<Slot> }
 
+// How many dates a turn fits on, and its least spare time on those.
+data Score { dates: Size, least_spare_ms: Size }
+
 // Hours that end before they begin run past midnight.
-fn Hours.turns(self) -> Int { (@last - @first).floor_mod(minutes_per_day) + 1 }
+fn Hours.turns(self) -> Int {
+  claim @first + result - 1 == if @last < @first { @last + 1440 } else { @last }
+
+  (@last - @first).floor_mod(minutes_per_day) + 1
+}
 
 pub fn Hours.time_of(self, turn: Turn) -> MinuteOfDay { (@first + turn) % minutes_per_day }
 
 // Returns the start in whole milliseconds since the departure, which may fall between two.
 fn Hours.start(self, forecast: Forecast, date: Int, turn: Int) -> Int {
+  claim result == start_of(forecast, self, date, turn)
+
   utc_ms = date * day_ms + (@first + turn - @zone) * minute_ms
   utc_ms - forecast.voyage.route.departure.micros().ceil_div(1000)
 }
 
 fn counts(forecast: Forecast, hours: Hours, date: Int) -> Bool {
+  claim result == has_start_in_voyage(forecast, hours, date)
+
   for turn in 0..hours.turns() {
     if 0 <= hours.start(forecast, date, turn) < forecast.length_ms() { return true }
   }
@@ -50,6 +63,12 @@ fn counts(forecast: Forecast, hours: Hours, date: Int) -> Bool {
 // Returns the dates that count, in order. A date's starts are within three days of its midnight in
 // UTC, whatever the zone.
 fn dates_of(forecast: Forecast, hours: Hours) -> List<Int> {
+  claim every date: Int {
+    result.has(date) == has_start_in_voyage(forecast, hours, date)
+  }
+
+  claim every i in 1..result.size { result[i - 1] < result[i] }
+
   departure_ms = forecast.voyage.route.departure.micros().ceil_div(1000)
   earliest = departure_ms.floor_div(day_ms) - 3
   latest = (departure_ms + forecast.length_ms()).floor_div(day_ms) + 1
@@ -64,6 +83,10 @@ fn dates_of(forecast: Forecast, hours: Hours) -> List<Int> {
 // `known` is the latest window that was found. One can last the whole voyage, so measuring it again
 // for each start would be too slow.
 fn slot_at(forecast: Forecast, plan: Plan, start: Int, edit known: Window?) -> Slot {
+  proved require if known is some(window) { is_window(forecast, plan, window.from, window.until) }
+  claim if known is some(window) { is_window(forecast, plan, window.from, window.until) }
+  claim result.is_right(forecast, plan, start)
+
   second = start.floor_div(1000)
   if not (known is some(latest) and latest.from <= second < latest.until) {
     known = windows.around(forecast, plan, second)
@@ -78,6 +101,9 @@ fn slot_at(forecast: Forecast, plan: Plan, start: Int, edit known: Window?) -> S
 }
 
 fn rows_of(forecast: Forecast, plan: Plan, hours: Hours) -> List<Row> {
+  claim result.map(row => row.date) == dates_of(forecast, hours)
+  claim every row in result { row.is_right(forecast, plan, hours) }
+
   var rows = List<Row>(), known: Window? = none
   for date in dates_of(forecast, hours) {
     var slots = List<Slot>()
@@ -91,16 +117,46 @@ fn rows_of(forecast: Forecast, plan: Plan, hours: Hours) -> List<Row> {
   rows
 }
 
-// Returns how many dates this turn fits on, and its least spare time on those.
-fn score(rows: [Row], turn: Turn) -> (Int, Int)? {
-  spares = rows.filter_map(row => row.slots[turn].spare_ms)
-  (spares.size, try spares.min())
+fn scores_of(rows: [Row], hours: Hours) -> List<Score> {
+  claim every forecast: Forecast, plan: Plan {
+    if every row in rows { row.is_right(forecast, plan, hours) } {
+      are_scores(forecast, plan, hours, rows.map(row => row.date), result)
+    }
+  }
+
+  List.filled_by(hours.turns(), turn => score_of(rows, hours, turn))
 }
 
-fn usual_turn(rows: [Row], hours: Hours) -> Turn? {
-  scores = List.filled_by(hours.turns(), turn => score(rows, turn))
-  best = try scores.find_max_by(each => each else (0, 0))
-  if scores[best] is none { none } else { best }
+fn score_of(rows: [Row], hours: Hours, turn: Turn) -> Score {
+  require turn < hours.turns()
+  claim every forecast: Forecast, plan: Plan {
+    if every row in rows { row.is_right(forecast, plan, hours) } {
+      is_score(forecast, plan, hours, rows.map(row => row.date), turn, result)
+    }
+  }
+
+  var score = Score { dates: 0, least_spare_ms: 0 }
+  for i, row in rows {
+    invariant score.dates <= i
+    invariant every forecast: Forecast, plan: Plan {
+      if every each in rows { each.is_right(forecast, plan, hours) } {
+        is_score(forecast, plan, hours, rows.map(each => each.date)[..i], turn, score)
+      }
+    }
+
+    spare_ms = row.slots[turn].spare_ms else continue
+    if score.dates == 0 or spare_ms < score.least_spare_ms { score.least_spare_ms = spare_ms }
+    score.dates += 1
+  }
+
+  score
+}
+
+fn usual_turn(scores: [Score]) -> Turn? {
+  claim is_best(result, scores)
+
+  best = try scores.find_max_by(score => (score.dates, score.least_spare_ms))
+  if scores[best].dates > 0 { best } else { none }
 }
 
 fn Row.booking(self, forecast: Forecast, hours: Hours, turn: Turn) -> Booking? {
@@ -108,6 +164,10 @@ fn Row.booking(self, forecast: Forecast, hours: Hours, turn: Turn) -> Booking? {
 }
 
 fn Row.verdict(self, forecast: Forecast, hours: Hours, usual: Turn?) -> Verdict {
+  claim every plan: Plan {
+    if @is_right(forecast, plan, hours) { result.is_right(forecast, plan, hours, @date, usual) }
+  }
+
   if usual is some(turn) and @booking(forecast, hours, turn) is some(kept) { return :usual(kept) }
 
   roomiest = @slots.find_max_by(slot => Int(slot.spare_ms else -1)) else panic("a date has a start")
@@ -117,8 +177,35 @@ fn Row.verdict(self, forecast: Forecast, hours: Hours, usual: Turn?) -> Verdict 
 }
 
 pub fn timetable(forecast: Forecast, plan: Plan, hours: Hours) -> Timetable {
+  // The dates that count are listed, in order and once each.
+  claim every date: Int {
+    has_start_in_voyage(forecast, hours, date) == any day in result.days { day.date == date }
+  }
+
+  claim every i in 1..result.days.size { result.days[i - 1].date < result.days[i].date }
+
+  claim every day in result.days {
+    day.verdict.is_right(forecast, plan, hours, day.date, result.usual)
+  }
+
+  // The usual time is the best by its true score.
+  spec dates = result.days.map(day => day.date)
+  claim any scores: List<Score> {
+    are_scores(forecast, plan, hours, dates, scores) and is_best(result.usual, scores)
+  }
+
+  // So no time fits more dates than the usual one.
+  claim every turn in 0..hours.turns() {
+    dates.count(date => fits_on(forecast, plan, hours, date, turn, 0))
+      <= if result.usual is some(best) {
+        dates.count(date => fits_on(forecast, plan, hours, date, best, 0))
+      } else {
+        0
+      }
+  }
+
   rows = rows_of(forecast, plan, hours)
-  usual = usual_turn(rows, hours)
+  usual = usual_turn(scores_of(rows, hours))
   Timetable {
     usual,
     days: rows.map(row => Day { date: row.date, verdict: row.verdict(forecast, hours, usual) }),
