@@ -62,7 +62,6 @@ proof fn link_keeps_up(
 
   if packets.last() is some(last) {
     rest = packets[..packets.size - 1]
-    prove last.at < end
     link_keeps_up(forecast, plan, start, last.at, earlier, rest)
     packet_keeps_up(replay(earlier + rest).link, forecast, plan, last.at, last.payload.size, end)
   }

@@ -138,9 +138,6 @@ pub fn fitting(forecast: Forecast, plan: Plan, after: Second, limit: Size) -> Li
   var found = List<Window>(), second = after
   while second < forecast.services.size and found.size < limit {
     invariant every window in found { window.until <= second }
-    invariant second == after
-      or not is_good(forecast, plan, second - 1)
-      or not is_good(forecast, plan, second)
     invariant every from: Int, until: Int {
       if is_window(forecast, plan, from, until)
           and has_room(plan, from, until)
