@@ -1,5 +1,5 @@
 # fjordlink
-A relay that gives two callers the connection that a ship would have along its planned route, as cliffs and its own funnel hide the satellites. It blocks or slows their packets as the sight lines change, and lists every outage with its cause and the headings that would clear it.
+A relay that gives two callers the connection that a ship would have along its planned route, as cliffs and its own funnel hide the satellites. It blocks or slows their packets as the sight lines change, and lists every outage with its cause and the headings that would clear it. It also finds the times at which a daily call can be promised.
 
 ## Try it
 Build it, and start it on the example, which is an hour in an invented fjord:
@@ -22,6 +22,43 @@ Now make a call, with one packet before that outage and one during it:
     talk 'JOIN demo shore' 'WAIT 3600000'
 
 The ship is told `SENT arrives=300041` and `LOST outage`. The shore gets `PACKET sent=300000 arrives=300041 hello`.
+
+## Finding a time for a daily call
+Describe the call by its length in milliseconds, the kbps that it needs and the one-way delay that it can bear. Count 28 bytes of headers on each packet. This asks where five minutes at 256 kbps and 150 ms would fit:
+
+    talk 'WINDOWS 300000 256 150'
+
+    WINDOW 1 from=188000 until=900000 utc=2027-06-14T08:03:08.000Z kbps=704 delay_ms=40 then=slow
+    WINDOW 2 from=1703000 until=2100000 utc=2027-06-14T08:28:23.000Z kbps=704 delay_ms=40 then=outage
+    WINDOW 3 from=2987000 until=3600000 utc=2027-06-14T08:49:47.000Z kbps=704 delay_ms=40 then=voyage_over
+    END windows=3
+
+This asks for a time of day to start it, from 10:00 to 11:00 on a clock that's two hours ahead of UTC. A longer voyage has a line for each date:
+
+    talk 'DAILY 300000 256 150 10:00 11:00 +02:00'
+
+    DAY 2027-06-14 usual time=10:07 from=420000 spare_ms=179849
+    END time=10:07 usual=1 moved=0 none=0
+
+So promise 10:07, which could be almost three minutes early or late. To try your software at that time, restart the relay with that date's `from` as `--live-from`, and connect it as the next section says:
+
+    tmp/main --voyage example/fjord --listen 127.0.0.1:7400 \
+      --live-listen 127.0.0.1:7401 --live-shore 127.0.0.1:9000 --live-from 420000
+
+Or play the whole call in a moment, with 612 bytes each way every 20 ms. Each side counts 15,000 packets:
+
+    call() {
+      awk -v side="$1" 'BEGIN {
+        print "JOIN daily " side
+        for (at = 420000; at < 720000; at += 20) printf "WAIT %d\nSEND %d %0612d\n", at, at, 0
+        print "WAIT 720150\nBYE"
+      }' | (exec 3<>/dev/tcp/127.0.0.1/7400; cat >&3; grep -c ^PACKET <&3)
+    }
+    call ship & call shore
+
+Where a call fits, on an idle link, every packet arrives, both ways, if each is sent no sooner than the one before would finish at `kbps`, and the last would finish within `length`. Software that sends in bursts may need a higher `kbps` than its average.
+
+A scripted call holds at most 16 MB each way, unread or in flight, and is `jammed` if both ways are full. So `WAIT` as you go, as above. If that much is in flight at once, as at 224,000 kbps over a 600 ms link, try the call live instead.
 
 ## Trying your own software
 Software that speaks UDP, from any number of sockets on the ship to one port on shore, needs no changes. Point the ship's program at `--live-listen`, and give the shore's server as `--live-shore`:
@@ -62,6 +99,8 @@ It's lines of text over TCP. Times are milliseconds since the departure.
 |-|-|
 | `OUTAGES` | An `OUTAGE` line for each, and then `END` with the totals. The cause is `terrain`, `ship:NAME` or `no_satellite`. If a turn would help, `any_of` has the whole-degree headings that clear all of it, and `steer` is the one that takes the smallest turn. An outage takes several lines, with one number, if its cause changes or no one heading lasts. |
 | `LOOK time` | `POSITION`, a `SATELLITE` line for each that's high enough, with what hides it, and then `LINK up …` or `LINK down`. |
+| `WINDOWS length kbps delay` | A `WINDOW` line for each window that the call fits in, and then `END` with their number. `utc` is its beginning, `kbps` its lowest rate and `delay_ms` its greatest delay. `then` is what follows: `outage`, `voyage_over`, or `slow` if the link is up but not good. |
+| `DAILY length kbps delay first last zone` | A `DAY` line for each date that counts, and then `END` with the usual time and the totals. |
 | `JOIN name ship`, `JOIN name shore` | `READY`, once someone has joined the other side. Each call has a link to itself. |
 | `SEND time payload` | `SENT arrives=time`, or `LOST` and one of `outage`, `congestion` and `voyage_over`. The payload is the rest of the line, up to 65,507 bytes. Write `%`, line breaks and any other bytes as `%XX`. |
 | `NEXT time` | The next packet that arrives by then, as `PACKET sent=time arrives=time payload`, or else `TIME time`. |
@@ -73,6 +112,21 @@ A call doesn't run in real time, so an hour can be played in a moment. Each call
 A caller can send up to 64 MB of commands before it reads any answers. With more, it has to read as it goes. A long script is only taken in as the call proceeds, so run the two callers at the same time.
 
 A refusal is `ERROR code: message`, and ends the connection.
+
+### What fits
+`WINDOWS` and `DAILY` work before or during a call, and move no clock. `length` is 1 to 86,400,000 ms, `kbps` is 1 to 1,000,000 and `delay` is 1 to 60,000 ms. A value that's malformed or out of range is refused with `bad_plan`.
+
+A second is good if `LOOK` shows the link up, with at least that rate and at most that delay. A window is an unbroken run of good seconds, taken whole. A call fits at `start` if one window has `from <= start` and `start + length + delay < until`. Its spare time is the most that it could be moved, both earlier and later, and still fit there.
+
+A daily call may start on any whole minute from `first` to `last`, including both, and may end after `last`. Those are `HH:MM`, on a clock that's `zone` ahead of UTC, which is `+HH:MM` or `-HH:MM`, up to 14:00. If `last` is before `first`, the hours run past midnight, and belong to the date on which they begin. A start is rounded down to whole milliseconds since the departure. A date counts if any of its starts is at or after the departure and before the voyage's end.
+
+The usual time is the one that fits on the most dates. Ties go to the one whose least spare time on those dates is greatest, and then to the earliest, counting from `first`. If nothing fits on any date, it's `time=none`.
+
+| A date is | If |
+|-|-|
+| `usual` | The usual time fits. |
+| `moved` | It doesn't, but another start does. The line has the start with the most spare time, and the earliest of equals. |
+| `none` | No start fits. `longest_ms` is the greatest length that one would fit, or 0. |
 
 ## What's proved, and what's tested
 The relay looks at the sky once for each second of the voyage, and takes that to hold for the whole second. So "in sight" below means at the start of that second, and a packet can cross for up to a second after the last satellite has really gone. The proofs take as given where the ship and the satellites are then, and which of them the land hides or grazes. They don't rule out a crash.
@@ -91,6 +145,13 @@ Of the outages that are found:
 - Its headings are exactly the whole degrees that give sight of a satellite at every second of it, past the land and all of the ship's obstructions. If it has none, no whole degree would clear even a second of it.
 - The suggested heading is the one of those that takes the smallest turn, and the ranges for `any_of` hold just those.
 
+Of planning a call:
+
+- Where a call fits, an idle link loses none of the packets that keep to its rate and length. That's about the link, and doesn't rule out a call that's `jammed`, or a live burst that overflows a socket.
+- The search for windows finds every one that the call fits in, in order, and nothing else. Each has its true lowest rate, greatest delay and ending. They're found 10,000 at a time, and joining those batches is only tested.
+- Just the dates that count are found, in order. The usual time fits the most dates, with ties settled as above.
+- A date is `usual` exactly if that time fits, and `none` exactly if no start does. A `moved` date has its best start. Every `from`, `spare_ms` and `longest_ms` is exact.
+
 Of a call:
 
 - A caller is handed only those of its partner's packets that were given an arrival time, with those times, once each, unchanged and in order. None is handed over before it's due, and a caller is never told that nothing came while one is due.
@@ -107,6 +168,7 @@ These are only tested:
 - Reading the files, and the geometry that places the ship and the satellites and follows a sight line over the land. Sight lines are compared with a separate, slow calculation, over square and oblong cells, near and far. Which satellites are up is compared with a plain search of the table.
 - The warning about the grid. It's compared with a count in whole numbers, on drawn routes and grids.
 - Reading commands, and the wording of the answers. That includes the numbers and totals in `OUTAGES`, which are compared with `LOOK`, and whether a loss is called `outage` or `voyage_over`.
+- The numbers, dates, times of day and totals that `WINDOWS` and `DAILY` print. On drawn voyages, the windows are compared with `LOOK`, and the whole answer to `DAILY` with a slow model. That neither moves a clock is tested too, and so is that each answers within two seconds on a voyage of 100 days.
 - That calls are kept apart by name, that a waiting connection is woken, and that `WAIT` goes on until no more is due.
 - That answers are written out whole and in order, and are the same however late a caller reads them.
 - That a call is refused at the same point each time. Generated calls are played with the callers running at different speeds, and 32 calls are played at once on the built program.
@@ -117,4 +179,4 @@ These are only tested:
 That a connection begins and finishes each command in turn is checked on every command, as the relay runs.
 
 ## The source
-In src/, route, grid, ship and sky read the four files. terrain and view work out what the antenna sees, forecast and outages do that for the whole voyage, and link decides each packet's fate. call has the rules of a call, inbox holds a caller's packets, and history says what each caller should be told, for the proofs. exchange shares calls between connections, protocol and talk speak TCP, and outbox writes their answers. live carries UDP, with a lane for each direction, datagram reads a socket, senders keeps one toward the shore for each ship address, and journal prints what became of each datagram.
+In src/, route, grid, ship and sky read the four files. terrain and view work out what the antenna sees, forecast and outages do that for the whole voyage, and link decides each packet's fate. windows finds where a call fits, daily chooses its time by the rules in daily_rules, and promise proves that it gets through. call has the rules of a call, inbox holds a caller's packets, and history says what each caller should be told, for the proofs. exchange shares calls between connections, protocol and talk speak TCP, and outbox writes their answers. live carries UDP, with a lane for each direction, datagram reads a socket, senders keeps one toward the shore for each ship address, and journal prints what became of each datagram.
