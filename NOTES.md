@@ -1,19 +1,23 @@
 # Notes
 
 ## Open questions
-- Should a promised call be able to jam? The link carries all of its packets, but a scripted call still holds at most 16 MB each way, unread or in flight. Reading as it goes avoids that, unless the packets in flight alone take 16 MB both ways, as they do at 224,000 kbps over a 600 ms link. Then both callers are refused with `jammed`, as they always were. So rule 7 can't hold there together with rule 8 and "every old answer is as before". The windows are listed, and the limit stays. Live datagrams have no such limit.
+- Should jitter be able to reorder packets? The ticket makes each extra delay equally likely, but rule 5 keeps packets in order. So a packet waits for the one ahead, and those that are sent less than `N` ms apart lean toward the longer delays.
+- Should jitter be able to lose a packet? One whose extra delay ran into an outage, or past the voyage's end, would break rule 1 if it arrived, and rule 7 if it didn't. So its extra delay is cut short, and it arrives in the last millisecond of sight.
+- Should `WINDOWS` and `DAILY` count jitter as delay? The ticket doesn't name them, so they still go by the satellite's own. A promised call gets through, but its packets can take up to `N` ms more than the delay that it asked for.
 
 ## Rules that must always hold
 The relay looks at the sky once a second. In these rules, a satellite is "hidden" for the whole of a second if it's hidden at the start of that second, and otherwise for none of it. So an outage that falls between two looks isn't one.
 
 1. No packet crosses while every satellite is hidden. A packet crosses from its sending to its arrival time.
 2. A suggested heading always clears the ship's own obstructions at that place and time.
-3. The same route and timed traffic always produce exactly the same deliveries.
+3. The same route and timed traffic always produce exactly the same deliveries, for the same `--jitter-ms`.
 4. Every outage is listed, and nothing is listed that isn't one.
 5. A packet that crosses reaches the other caller once, unchanged and in order, and nobody else. A live reply reaches the ship socket that it was meant for, and no other.
 6. However many sockets send, each live datagram has the fate that it would have in one call that sent the same sizes at the same times.
-7. A promised call gets through. Where a call fits, on an idle link, every packet arrives, both ways, if each is sent no sooner than the one before would finish at the call's `kbps` (headers included) and the last would finish within its `length`.
+7. A promised call gets through, with any jitter, unless it's `jammed`. Any scripted call can be, since the limit of 16 MB applies to them all. Where a call fits, on an idle link, every packet arrives, both ways, if each is sent no sooner than the one before would finish at the call's `kbps` (headers included) and the last would finish within its `length`.
 8. Every window that a call fits in is listed, and nothing else. A date is `none` only if no start fits, and no time fits more dates than the usual one.
+9. Jitter never makes a packet arrive more than `N` ms later than it would have without it, where `N` is `--jitter-ms`. It takes no time on the transmitter.
+10. Without `--jitter-ms`, or with 0, nothing jitters, and no answer mentions it.
 
 ## Other rules
 - A blocked packet is lost, not held.
@@ -29,8 +33,9 @@ The relay looks at the sky once a second. In these rules, a satellite is "hidden
 - Of satellites that are equally fast, the one with the least delay is used. Changing satellites takes no time, and loses nothing.
 - Each direction has the satellite's whole rate. A packet counts as 28 bytes more than its payload, for its IP and UDP headers.
 - A packet gets the rate and the delay of the second in which it starts to be transmitted, and keeps them even if a faster satellite appears. One that would have to wait over 2 s to start is lost to congestion.
+- A packet's extra delay is drawn from its direction and the microsecond at which it starts to be transmitted. So it's the same in every call and every run, and there's no seed to set.
 - A packet that's lost on the way still takes its time on the transmitter.
-- `SEND` waits while the partner has 16 MB unread or in flight. If both callers wait like that, both are refused with `jammed`.
+- `SEND` waits while the partner has 16 MB unread or in flight. If both callers wait like that, both are refused with `jammed`, even in a promised call. Live datagrams have no such limit.
 - `SEND` is refused with `server_full` if the relay is nearly out of memory. That depends on the other calls, so it can end a call early, but it changes no answer before that.
 - A caller that leaves without `BYE` is lost. Its partner still gets what it had sent, and is refused with `partner_lost` at the first answer that would have depended on more.
 - A caller that sends commands after `JOIN` and then closes its connection looks like one that's waiting for its answers. It keeps its side for the ten minutes, and a partner that joins by then gets its packets.
