@@ -193,7 +193,7 @@ pub fn Call.finish_send(edit self, side: Side, forecast: Forecast, take payload:
       and identical(
         @seat(side).history,
         before.history.after_sending(
-          Sending { forecast, at: before.clock, payload: old payload },
+          Sending { forecast, sender: side, at: before.clock, payload: old payload },
           result,
         ),
       )
@@ -201,14 +201,20 @@ pub fn Call.finish_send(edit self, side: Side, forecast: Forecast, take payload:
 
   if @is_jammed { fail :jammed }
   match side {
-    :ship => @seats[0].send_to(edit @seats[1], forecast, payload)
-    :shore => @seats[1].send_to(edit @seats[0], forecast, payload)
+    :ship => @seats[0].send_to(edit @seats[1], forecast, side, payload)
+    :shore => @seats[1].send_to(edit @seats[0], forecast, side, payload)
   }
 }
 
-fn Seat.send_to(edit self, edit receiver: Seat, forecast: Forecast, take payload: Payload) -> Fate {
+fn Seat.send_to(
+  edit self,
+  edit receiver: Seat,
+  forecast: Forecast,
+  sender: Side,
+  take payload: Payload,
+) -> Fate {
   @activity = :thinking
-  fate = @outgoing.carry(forecast, @clock, payload.size)
+  fate = @outgoing.carry(forecast, sender, @clock, payload.size)
   spec crossed = replay(@history.sendings).crossed
   proof if fate is :arrives(arrives)
       and arrives > hindsight(crossed, receiver.history.waits).quiet_until {
@@ -219,7 +225,8 @@ fn Seat.send_to(edit self, edit receiver: Seat, forecast: Forecast, take payload
     )
   }
 
-  @history = proof_only(@history.after_sending(Sending { forecast, at: @clock, payload }, fate))
+  @history =
+    proof_only(@history.after_sending(Sending { forecast, sender, at: @clock, payload }, fate))
 
   if fate is :arrives(arrives) and not receiver.has_left() {
     receiver.inbox.push(Packet { sent: @clock, arrives, payload })

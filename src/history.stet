@@ -1,11 +1,11 @@
 // What a caller has said and been told, and what it should have been told. Only proofs use this, so
 // none of it is stored or worked out when the relay runs.
-import ./call { Packet, Payload }
+import ./call { Packet, Payload, Side }
 import ./forecast { Forecast }
 import ./link { Fate, Link, is_in_sight_throughout }
 import ./route { Ms }
 
-pub data Sending { forecast: Forecast, at: Ms, payload: Payload }
+pub data Sending { forecast: Forecast, sender: Side, at: Ms, payload: Payload }
 
 // `sendings` and `waits` are the caller's timed traffic. A wait is the time until which it asked
 // for a packet. `fates` and `answers` are what it was told for each.
@@ -53,8 +53,8 @@ pub spec fn replay(sendings: [Sending]) -> Replay {
 
   last = sendings.last() else return Replay { link: Link(), fates: [], crossed: [] }
   before = replay(sendings[..sendings.size - 1])
-  (link, fate) =
-    before.link.after_carrying(last.forecast, last.at, last.payload.size) else return before
+  (link, fate) = before.link.after_carrying(last.forecast, last.sender, last.at, last.payload.size)
+    else return before
   crossed = match fate {
     :arrives(arrives) => before.crossed + [Packet { sent: last.at, arrives, payload: last.payload }]
     :lost(_) => before.crossed

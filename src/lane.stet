@@ -1,6 +1,6 @@
 // One direction of the live link, with the packets that are on their way.
 import net
-import ./call { Packet, Payload }
+import ./call { Packet, Payload, Side }
 import ./forecast { Forecast }
 import ./history { Sending, has_crossed_in_sight, replay }
 import ./link { Fate, Link }
@@ -28,11 +28,15 @@ pub fn Lane.new() -> Lane {
 pub fn Lane.send(
   edit self,
   forecast: Forecast,
+  sender: Side,
   sent: Ms,
   ship_address: net.Peer,
   take payload: Payload,
 ) -> Fate {
-  claim identical(@sendings, old @sendings + [Sending { forecast, at: sent, payload: old payload }])
+  claim identical(
+    @sendings,
+    old @sendings + [Sending { forecast, sender, at: sent, payload: old payload }],
+  )
   claim result == replay(@sendings).fates.last() and @handed == old @handed
 
   // A packet that's given an arrival time keeps its address, and so do those ahead of it.
@@ -44,8 +48,8 @@ pub fn Lane.send(
       :lost(_) => []
     }
 
-  fate = @link.carry(forecast, sent, payload.size)
-  @sendings = proof_only(@sendings + [Sending { forecast, at: sent, payload }])
+  fate = @link.carry(forecast, sender, sent, payload.size)
+  @sendings = proof_only(@sendings + [Sending { forecast, sender, at: sent, payload }])
   if fate is :arrives(arrives) {
     @in_flight.push_back(Parcel { packet: Packet { sent, arrives, payload }, ship_address })
   }

@@ -1,6 +1,8 @@
-// One direction of the link. A packet's fate depends only on the forecast, and on the times and
-// sizes of the packets sent so far. Nothing here reads a clock or a random number.
+// One direction of the link. A packet's fate depends only on the forecast, on which side sends it,
+// and on the times and sizes of the packets sent so far. Nothing here reads a clock.
+import ./call { Side }
 import ./forecast { Forecast, has_sight }
+import ./jitter { JitterMs }
 import ./route { Ms }
 import ./sky { Service }
 
@@ -34,8 +36,11 @@ spec fn is_time_to_send(us: Int, size: Int, service: Service) -> Bool {
   (us - 1) * service.kbps < (size + 28) * 8000 <= us * service.kbps
 }
 
-spec fn is_on_time(fate: Fate, forecast: Forecast, sent: Int, due: Int) -> Bool {
-  if fate is :arrives(at) { at == due } else { not is_in_sight_throughout(forecast, sent, due) }
+// Whether it arrives at `due`, or else as late as sight lasts, but not before `earliest`. It's only
+// lost if sight doesn't last until then.
+spec fn is_on_time(fate: Fate, forecast: Forecast, sent: Int, earliest: Int, due: Int) -> Bool {
+  :arrives(at) = fate else return not is_in_sight_throughout(forecast, sent, earliest)
+  earliest <= at <= due and (at == due or not has_sight(forecast.voyage, (at + 1) / 1000))
 }
 
 // Returns what first breaks the link between two times, including both.
@@ -58,7 +63,20 @@ fn first_break(forecast: Forecast, from_ms: Size, to_ms: Size) -> Loss? {
   none
 }
 
-pub fn Link.carry(edit self, forecast: Forecast, sent: Ms, size: PayloadSize) -> Fate {
+// Jitter is cut short where sight ends, since losing the packet could break a promised call. It's
+// a second at most, so sight can then only end with the second that `from_ms` is in.
+fn delay_within_sight(forecast: Forecast, from_ms: Ms, extra_ms: JitterMs) -> Int {
+  if first_break(forecast, from_ms, from_ms + extra_ms) is none { return from_ms + extra_ms }
+  from_ms / 1000 * 1000 + 999
+}
+
+pub fn Link.carry(
+  edit self,
+  forecast: Forecast,
+  sender: Side,
+  sent: Ms,
+  size: PayloadSize,
+) -> Fate {
   // No packet crosses while every satellite is hidden.
   claim if result is :arrives(at) { is_in_sight_throughout(forecast, sent, at) }
 
@@ -83,8 +101,9 @@ pub fn Link.carry(edit self, forecast: Forecast, sent: Ms, size: PayloadSize) ->
   claim (result is :lost(:congestion)) == (is_congested and has_sight(forecast.voyage, sent / 1000))
   claim if not is_transmitted { result is :lost(_) and self == old self }
 
-  // It takes just as long as its bits need, and then arrives as early as it may, unless sight is
-  // lost before that.
+  // It takes just as long as its bits need, whatever the jitter. Then it arrives after the
+  // satellite's delay and its own extra one, or with the packet ahead if that's later.
+  spec extra = jitter.extra_ms(forecast.jitter_ms, sender, turn_us)
   claim if is_transmitted {
     forecast.services[turn_us / 1_000_000] is some(service)
       and is_time_to_send(@busy_until_us - turn_us, size, service)
@@ -93,6 +112,7 @@ pub fn Link.carry(edit self, forecast: Forecast, sent: Ms, size: PayloadSize) ->
         forecast,
         sent,
         max(@busy_until_us.ceil_div(1000) + service.delay_ms, old @last_arrival),
+        max(@busy_until_us.ceil_div(1000) + service.delay_ms + extra, old @last_arrival),
       )
   }
 
@@ -105,17 +125,24 @@ pub fn Link.carry(edit self, forecast: Forecast, sent: Ms, size: PayloadSize) ->
   service = forecast.services[start_us / 1_000_000] else panic("the link is up at the start")
   @busy_until_us = start_us + ((size + header_size) * 8 * 1000).ceil_div(service.kbps)
 
-  // After a change to a nearer satellite, a packet waits for those that are ahead of it.
-  arrival = max(@busy_until_us.ceil_div(1000) + service.delay_ms, @last_arrival)
-  if first_break(forecast, sent, arrival) is some(loss) { return :lost(loss) }
+  // A packet waits for those ahead of it, which may have had more jitter or a further satellite.
+  steady = @busy_until_us.ceil_div(1000) + service.delay_ms
+  if first_break(forecast, sent, max(steady, @last_arrival)) is some(loss) { return :lost(loss) }
 
-  @last_arrival = arrival
-  :arrives(arrival)
+  extra_ms = jitter.extra_ms(forecast.jitter_ms, sender, start_us)
+  @last_arrival = max(delay_within_sight(forecast, steady, extra_ms), @last_arrival)
+  :arrives(@last_arrival)
 }
 
 // This is `carry` in a form that a claim can call. To a proof, it's none if `carry` doesn't return.
-pub fn Link.after_carrying(self, forecast: Forecast, sent: Ms, size: PayloadSize) -> (Link, Fate)? {
+pub fn Link.after_carrying(
+  self,
+  forecast: Forecast,
+  sender: Side,
+  sent: Ms,
+  size: PayloadSize,
+) -> (Link, Fate)? {
   var after = copy self
-  fate = after.carry(forecast, sent, size)
+  fate = after.carry(forecast, sender, sent, size)
   (after, fate)
 }

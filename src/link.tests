@@ -1,11 +1,16 @@
+import random
 import ./samples
 import ./voyage { Voyage }
 
 // Each packet is the time that it's sent, and its size.
-fn fates(packets: [(Int, Int)], satellites: Str = samples.satellites_csv) -> List<Fate> {
-  forecast = Forecast(samples.fjord(satellites))
+fn fates(
+  packets: [(Int, Int)],
+  satellites: Str = samples.satellites_csv,
+  jitter_ms: JitterMs = 0,
+) -> List<Fate> {
+  forecast = Forecast(samples.fjord(satellites), jitter_ms)
   var link = Link()
-  packets.map(((sent, size)) => link.carry(forecast, sent, size))
+  packets.map(((sent, size)) => link.carry(forecast, :ship, sent, size))
 }
 
 // With its headers, a packet of 72 bytes takes 10 ms to send at the sample's 80 kbps.
@@ -55,13 +60,48 @@ test "the slowest link carries the largest packet, and is idle again within ten 
   forecast =
     Forecast(Voyage { ..samples.fjord(), sky: sky.parse(slowest, planned, 1h), route: planned })
   var link = Link()
-  expect link.carry(forecast, 0, max_payload_size) == :arrives(584_280)
-  expect link.carry(forecast, 500_000, 0) == :lost(:congestion)
-  expect link.carry(forecast, 600_000, 0) == :arrives(660_224)
+  expect link.carry(forecast, :ship, 0, max_payload_size) == :arrives(584_280)
+  expect link.carry(forecast, :ship, 500_000, 0) == :lost(:congestion)
+  expect link.carry(forecast, :ship, 600_000, 0) == :arrives(660_224)
 }
 
 test "a packet that's lost on the way takes the transmitter's time, and one that never sets out doesn't" {
   sky = samples.fixed_sky(["east,90,20,32,100"])
   expect fates([(59_000, 47_972), (70_000, 72)], sky) == [:lost(:outage), :arrives(71_125)]
   expect fates([(69_000, 47_972), (70_000, 72)], sky) == [:lost(:outage), :arrives(70_125)]
+}
+
+test "jitter doesn't carry a packet into an outage, or past the voyage's end" {
+  (end, loss) = each((20_000, Loss.outage), (100_000, Loss.voyage_over))
+  expect fates([(end - 111, 72), (end - 110, 72)], jitter_ms: 1000)
+    == [:arrives(end - 1), :lost(loss)]
+}
+
+// The sample's satellites come and go, and a nearer one takes over from a further one.
+test "jitter keeps packets in order and in sight, loses none, and adds no more than its most" (
+  seed: u32,
+) {
+  var rng = random.new(seed), packets = List<(Int, Int)>(), sent = 0
+  while sent <= 100_000 {
+    packets.push((sent, [0, 0, 72, 9000][rng.below(4)]))
+    sent += [0, 1, 20, 100, 999, 2000][rng.below(6)]
+  }
+
+  has_far_satellite = rng.below(2) == 0
+  sky = samples.fixed_sky(["east,90,20,80,100", "far,90,25,8,900"][..1 + Int(has_far_satellite)])
+  jitter_ms = [1, 30, 999, 1000][rng.below(4)]
+  services = Forecast(samples.fjord(sky)).services
+  steady = fates(packets, sky)
+  var latest = 0
+  for i, fate in fates(packets, sky, jitter_ms) {
+    :arrives(without) = steady[i] else {
+      expect fate == steady[i]
+      continue
+    }
+
+    :arrives(at) = fate else panic("jitter lost a packet")
+    expect max(without, latest) <= at <= without + jitter_ms
+    expect services[packets[i].0 / 1000..at / 1000 + 1].all(service => service is not none)
+    latest = at
+  }
 }

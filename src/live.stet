@@ -42,13 +42,13 @@ fn Passage.accept(
   ship_address: net.Peer,
   take payload: Payload,
 ) {
-  claim before Lane.send(_, _, _, address, bytes) {
-    address == ship_address and bytes == old payload
+  claim before Lane.send(_, _, side, _, address, bytes) {
+    side == sender and address == ship_address and bytes == old payload
   }
 
   sent: Ms = min(@now_ms(), forecast.length_ms())
   size = payload.size
-  fate = @lanes[Int(sender)].send(forecast, sent, ship_address, payload)
+  fate = @lanes[Int(sender)].send(forecast, sender, sent, ship_address, payload)
   journal.add("{sender.name} at={sent} size={size} {protocol.fate_text(fate)}")
 }
 

@@ -113,16 +113,16 @@ test "datagrams that cross both ways at once are each heard once, at their arriv
   ]
   heard = play(forecast, scripts)
   for sender in Side.all {
-    expect heard[Int(sender.other())] == crossings(forecast, scripts[Int(sender)])
+    expect heard[Int(sender.other())] == crossings(forecast, sender, scripts[Int(sender)])
     expect heard[Int(sender.other())].all(each => not 20_000 <= each.at < 30_000)
   }
 }
 
 // Sends them in turn over one new link, and returns those that cross, with their arrival times.
-fn crossings(forecast: Forecast, script: [Datagram]) -> List<Datagram> {
+fn crossings(forecast: Forecast, sender: Side, script: [Datagram]) -> List<Datagram> {
   var alone = link.Link(), crossed = List<Datagram>()
   for sent in script {
-    :arrives(at) = alone.carry(forecast, sent.at, sent.payload.size) else continue
+    :arrives(at) = alone.carry(forecast, sender, sent.at, sent.payload.size) else continue
     crossed.push(Datagram { ..sent, at })
   }
 
@@ -170,7 +170,7 @@ test "each reply reaches just the socket that it's for, while that's among the l
     at += [0, 0, 1, 5, 30, 150][rng.below(6)]
   }
 
-  (on_shore, owners) = as_heard_on_shore(crossings(forecast, from_ship))
+  (on_shore, owners) = as_heard_on_shore(crossings(forecast, :ship, from_ship))
   var accepted = List<Datagram>()
   for time in 15_000..34_000 by 61 {
     // At a tie, the relay may either forget the sender or take the reply first.
@@ -184,6 +184,6 @@ test "each reply reaches just the socket that it's for, while that's among the l
     from_shore.push(reply)
   }
 
-  on_ship = crossings(forecast, accepted).sorted_by(each => each.socket)
+  on_ship = crossings(forecast, :shore, accepted).sorted_by(each => each.socket)
   expect play(forecast, [from_ship, from_shore]) == [on_ship, on_shore]
 }

@@ -1,5 +1,6 @@
 // The proof that a promised call gets through. Calls and the live relay both give their packets the
 // fates in `replay`, in each direction, so it covers them all.
+import ./call { Side }
 import ./forecast { Forecast }
 import ./history { Sending, replay }
 import ./link { Link, PayloadSize }
@@ -63,7 +64,15 @@ proof fn link_keeps_up(
   if packets.last() is some(last) {
     rest = packets[..packets.size - 1]
     link_keeps_up(forecast, plan, start, last.at, earlier, rest)
-    packet_keeps_up(replay(earlier + rest).link, forecast, plan, last.at, last.payload.size, end)
+    packet_keeps_up(
+      replay(earlier + rest).link,
+      forecast,
+      plan,
+      last.sender,
+      last.at,
+      last.payload.size,
+      end,
+    )
   }
 }
 
@@ -73,13 +82,14 @@ proof fn packet_keeps_up(
   link: Link,
   forecast: Forecast,
   plan: Plan,
+  sender: Side,
   sent: Ms,
   size: PayloadSize,
   end: Int,
 ) {
   require is_good_throughout(forecast, plan, sent, end + plan.delay_ms)
   require has_kept_up(link, plan, sent) and (size + 28) * 8 <= (end - sent) * plan.kbps
-  claim if link.after_carrying(forecast, sent, size) is some((after, fate)) {
+  claim if link.after_carrying(forecast, sender, sent, size) is some((after, fate)) {
     fate is :arrives(_) and has_kept_up(after, plan, end)
   }
 }

@@ -80,7 +80,7 @@ test "packets that keep to the plan all arrive, from a window's first start or i
       var link = Link(), sent = start
       while (end - sent) * plan.kbps >= 28 * 8 {
         size = min(rng.below([1, 1500, 65_508][rng.below(3)]), (end - sent) * plan.kbps / 8 - 28)
-        expect link.carry(forecast, sent, size) is :arrives(at) and at <= end + plan.delay_ms
+        expect link.carry(forecast, :ship, sent, size) is :arrives(at) and at <= end + plan.delay_ms
         sent += ((size + 28) * 8).ceil_div(plan.kbps)
       }
     }
