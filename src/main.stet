@@ -7,6 +7,7 @@ import server/config
 import server/listener
 import ./exchange { Calls }
 import ./forecast { Forecast }
+import ./jitter { JitterMs }
 import ./journal
 import ./live
 import ./protocol
@@ -19,6 +20,7 @@ data Options is cli.Cli {
   voyage: cli.File,  // the folder that describes the voyage
   listen: net.Address,  // where callers connect, over TCP
   max_gap: Duration = 10m,  // a satellite is absent between rows that are further apart than this
+  jitter_ms: JitterMs = 0,  // the most extra delay that a packet gets, in milliseconds
   live_listen: net.Address?,  // where the ship's own software sends its UDP datagrams
   live_shore: settings.Peer?,  // the UDP server on shore that those are meant for
   live_from: Ms = 0,  // the millisecond of the voyage at which the first of them is sent
@@ -50,7 +52,7 @@ fn relay_live(ends: live.Ends, forecast: Forecast, start: Ms) {
 
 fn main() {
   options = cli.read<Options>("fjordlink")
-  forecast = Forecast(voyage.load(options.voyage.path(), options.max_gap))
+  forecast = Forecast(voyage.load(options.voyage.path(), options.max_gap), options.jitter_ms)
   if options.live_from >= forecast.length_ms() {
     fail config.exit_error(2, "--live-from has to be before the end of the voyage")
   }

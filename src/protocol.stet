@@ -151,7 +151,9 @@ pub fn look_lines(forecast: Forecast, at: Ms) -> Text {
   }
 
   service = forecast.services[at / 1000] else return lines + "LINK down\n"
-  lines + "LINK up kbps={service.kbps} delay_ms={service.delay_ms}\n"
+  lines.add("LINK up kbps={service.kbps} delay_ms={service.delay_ms}")
+  if forecast.jitter_ms > 0 { lines.add(" jitter_ms={forecast.jitter_ms}") }
+  lines + "\n"
 }
 
 fn cause_text(cause: Cause) -> Text {
