@@ -159,7 +159,7 @@ fn random_move(edit rng: random.Rng) -> Move {
 }
 
 test "the same scripts give the same deliveries, whichever caller runs ahead" (seed: u32) {
-  forecast = Forecast(samples.fjord())
+  forecast = Forecast(samples.fjord(), each(samples.jitters))
   var rng = random.new(seed)
 
   // Both begin shortly before the cliff.

@@ -105,7 +105,7 @@ fn random_script(edit rng: random.Rng, side: Side) -> List<Datagram> {
 test "datagrams that cross both ways at once are each heard once, at their arrival times" (
   seed: u32,
 ) with fake_net {
-  forecast = Forecast(samples.fjord())
+  forecast = Forecast(samples.fjord(), each(samples.jitters))
   var rng = random.new(seed)
   scripts = [
     datagrams([(17_000, "yo")]) + random_script(edit rng, :ship),

@@ -852,3 +852,13 @@ test "live datagrams jitter just as a call's packets do" {
     expect delays.all(delay => 41 <= delay <= 71) and Set.of(delays).size >= 10
   })
 }
+
+test "jitter changes no outage, window or daily time" {
+  questions = "OUTAGES\nWINDOWS 300000 256 40\nDAILY 300000 256 40 10:00 11:00 +02:00\n"
+  var answers = List<Text>()
+  for jitter_ms in ["0", "1000"] {
+    with_jitter(jitter_ms, () => answers.push(send("planner", questions)))
+  }
+
+  expect answers[0] == answers[1] and answers[0].contains("END windows=3\n")
+}

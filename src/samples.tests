@@ -87,6 +87,7 @@ pub fn drawn_anchorage(
 
 pub const rates = [7, 256, 257, 704]
 pub const delays = [1, 40, 41, 999]
+pub const jitters = [0, 30, 1000]
 
 // A Moment's own text leaves out the microseconds.
 fn timestamp(time: Moment) -> Text {

@@ -1,10 +1,11 @@
 import random
+import ./jitter { JitterMs }
 import ./link { Link }
 import ./protocol
 import ./samples
 
-fn drawn_forecast(edit rng: random.Rng) -> Forecast {
-  Forecast(samples.drawn_anchorage(edit rng, Moment.epoch(), 60s, 1 + rng.below(12)))
+fn drawn_forecast(edit rng: random.Rng, jitter_ms: JitterMs = 0) -> Forecast {
+  Forecast(samples.drawn_anchorage(edit rng, Moment.epoch(), 60s, 1 + rng.below(12)), jitter_ms)
 }
 
 // Its rate and delay are often just what a satellite gives, and it often only just fits or misses.
@@ -72,7 +73,7 @@ test "packets that keep to the plan all arrive, from a window's first start or i
   seed: u32,
 ) {
   var rng = random.new(seed)
-  forecast = drawn_forecast(edit rng)
+  forecast = drawn_forecast(edit rng, each(samples.jitters))
   plan = drawn_plan(edit rng)
   for window in all_fitting(forecast, plan) {
     for start in [window.from * 1000, window.until * 1000 - 1 - plan.delay_ms - plan.length_ms] {
@@ -80,7 +81,8 @@ test "packets that keep to the plan all arrive, from a window's first start or i
       var link = Link(), sent = start
       while (end - sent) * plan.kbps >= 28 * 8 {
         size = min(rng.below([1, 1500, 65_508][rng.below(3)]), (end - sent) * plan.kbps / 8 - 28)
-        expect link.carry(forecast, :ship, sent, size) is :arrives(at) and at <= end + plan.delay_ms
+        expect link.carry(forecast, :ship, sent, size) is :arrives(at)
+          and at <= end + plan.delay_ms + forecast.jitter_ms
         sent += ((size + 28) * 8).ceil_div(plan.kbps)
       }
     }

@@ -107,15 +107,29 @@ def longest_voyage_and_largest_packets():
         assert too_long[0].startswith("ERROR line_too_long")
 
 
-def promised_call():
-    """It takes just 256 kbps, from the last start that fits in the example's second window."""
+def promised_call(*flags):
+    """It takes just 256 kbps, from the last start that fits in the example's second window.
+
+    Returns the arrival times of the ship's packets, and then of the shore's.
+    """
     sends = "".join(f"SEND {1_799_849 + 20 * i} {'x' * 612}\n" for i in range(15_000))
-    with relay(EXAMPLE):
+    with relay(EXAMPLE, *flags):
         answers = play(*(f"JOIN a {side}\n{sends}WAIT 2099999\nBYE\n" for side in ("ship", "shore")))
 
     for answer in answers:
         assert [line.split()[0] for line in answer[1:-2]] == ["SENT"] * 15_000 + ["PACKET"] * 15_000
-        assert answer[15_000] == "SENT arrives=2099877"
+    return [[int(fields(line)["arrives"]) for line in answer[1:15_001]] for answer in answers]
+
+
+def promised_call_with_and_without_jitter():
+    """With the most jitter, its last packets would land in the outage that begins at 2100000."""
+    steady, jittered = promised_call(), promised_call("--jitter-ms", "1000")
+    for without, arrivals in zip(steady, jittered):
+        assert without[-1] == 2_099_877 and arrivals[-1] == 2_099_999
+        assert arrivals == sorted(arrivals)
+        assert all(0 <= late - early <= 1000 for early, late in zip(without, arrivals))
+
+    assert promised_call("--jitter-ms", "1000") == jittered
 
 
 def script_sent_before_any_reading():
@@ -154,6 +168,24 @@ def live_datagrams():
             shore.sendto(received, sender)
             assert ship.recv(1 << 16) == payload
             assert time.monotonic() - start >= least_seconds
+
+
+def live_datagrams_with_jitter():
+    ship, shore = (socket.socket(type=socket.SOCK_DGRAM) for _ in range(2))
+    flags = [*LIVE, "--live-from", "300000", "--jitter-ms", "30"]
+    with ship, shore, relay(EXAMPLE, *flags) as process:
+        ship.connect(("127.0.0.1", PORT + 1))
+        shore.bind(("127.0.0.1", PORT + 2))
+        shore.settimeout(20)
+        delays = set()
+        for _ in range(50):
+            ship.send(b"hello")
+            assert shore.recv(9) == b"hello"
+            printed = fields(process.stdout.readline())
+            delays.add(int(printed["arrives"]) - int(printed["at"]))
+            time.sleep(0.1)
+
+    assert len(delays) >= 10 and delays <= set(range(41, 72))
 
 
 def live_datagrams_while_nobody_reads_the_journal():
@@ -284,9 +316,10 @@ def last_lines_at_shutdown():
 
 full_relay_on_the_example()
 longest_voyage_and_largest_packets()
-promised_call()
+promised_call_with_and_without_jitter()
 script_sent_before_any_reading()
 live_datagrams()
+live_datagrams_with_jitter()
 live_datagrams_while_nobody_reads_the_journal()
 late_replies_to_forgotten_addresses()
 more_ship_addresses_than_ports()
