@@ -3,7 +3,7 @@
 import ./call { Side }
 import ./forecast { Forecast }
 import ./history { Sending, replay }
-import ./link { Link, PayloadSize }
+import ./link { Link, PayloadSize, is_in_sight_throughout }
 import ./route { Ms }
 import ./windows { Plan, fits, is_good }
 
@@ -42,9 +42,13 @@ spec fn is_good_throughout(forecast: Forecast, plan: Plan, from_ms: Int, to_ms: 
   every second in from_ms / 1000..=to_ms / 1000 { is_good(forecast, plan, second) }
 }
 
-// Whether the link has transmitted everything by `end`, and it all lands within the plan's delay.
-spec fn has_kept_up(link: Link, plan: Plan, end: Int) -> Bool {
-  link.busy_until_us <= end * 1000 and link.last_arrival <= end + plan.delay_ms
+// Whether the link has transmitted everything by `end`, and it all lands within the plan's delay
+// and the jitter. That can be after the window, but sight lasts until then, so waiting for it is
+// safe.
+spec fn has_kept_up(link: Link, forecast: Forecast, plan: Plan, end: Int) -> Bool {
+  link.busy_until_us <= end * 1000
+    and link.last_arrival <= end + plan.delay_ms + forecast.jitter_ms
+    and is_in_sight_throughout(forecast, end + 1, link.last_arrival)
 }
 
 proof fn link_keeps_up(
@@ -59,7 +63,8 @@ proof fn link_keeps_up(
   require replay(earlier).link.idle_from() <= start <= end
   require every packet in packets { identical(packet.forecast, forecast) }
   require keeps_pace(packets, plan, start, end)
-  claim all_arrive(earlier, packets) and has_kept_up(replay(earlier + packets).link, plan, end)
+  claim all_arrive(earlier, packets)
+    and has_kept_up(replay(earlier + packets).link, forecast, plan, end)
 
   if packets.last() is some(last) {
     rest = packets[..packets.size - 1]
@@ -88,8 +93,8 @@ proof fn packet_keeps_up(
   end: Int,
 ) {
   require is_good_throughout(forecast, plan, sent, end + plan.delay_ms)
-  require has_kept_up(link, plan, sent) and (size + 28) * 8 <= (end - sent) * plan.kbps
+  require has_kept_up(link, forecast, plan, sent) and (size + 28) * 8 <= (end - sent) * plan.kbps
   claim if link.after_carrying(forecast, sender, sent, size) is some((after, fate)) {
-    fate is :arrives(_) and has_kept_up(after, plan, end)
+    fate is :arrives(_) and has_kept_up(after, forecast, plan, end)
   }
 }
