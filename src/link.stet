@@ -77,6 +77,10 @@ pub fn Link.carry(
   sent: Ms,
   size: PayloadSize,
 ) -> Fate {
+  // Every packet is given a fate.
+  claim never panics
+  claim terminates
+
   // No packet crosses while every satellite is hidden.
   claim if result is :arrives(at) { is_in_sight_throughout(forecast, sent, at) }
 
