@@ -1,5 +1,5 @@
 # fjordlink
-A relay that gives two callers the connection that a ship would have along its planned route, as cliffs and its own funnel hide the satellites. It blocks or slows their packets as the sight lines change, and lists every outage with its cause and the headings that would clear it. It also finds the times at which a daily call can be promised.
+A relay that gives two callers the connection that a ship would have along its planned route, as cliffs and its own funnel hide the satellites. It blocks or slows their packets as the sight lines change, can make them jitter, and lists every outage with its cause and the headings that would clear it. It also finds the times at which a daily call can be promised.
 
 ## Try it
 Build it, and start it on the example, which is an hour in an invented fjord:
@@ -58,7 +58,7 @@ Or play the whole call in a moment, with 612 bytes each way every 20 ms. Each si
 
 Where a call fits, on an idle link, every packet arrives, both ways, if each is sent no sooner than the one before would finish at `kbps`, and the last would finish within `length`. Software that sends in bursts may need a higher `kbps` than its average.
 
-A scripted call holds at most 16 MB each way, unread or in flight, and is `jammed` if both ways are full. So `WAIT` as you go, as above. If that much is in flight at once, as at 224,000 kbps over a 600 ms link, try the call live instead.
+Any scripted call can be `jammed`, even a promised one. It holds at most 16 MB each way, unread or in flight, and that happens if both ways are full. So `WAIT` as you go, as above. If that much is in flight at once, as at 224,000 kbps over a 600 ms link, try the call live instead.
 
 ## Trying your own software
 Software that speaks UDP, from any number of sockets on the ship to one port on shore, needs no changes. Point the ship's program at `--live-listen`, and give the shore's server as `--live-shore`:
@@ -75,6 +75,21 @@ The relay remembers the 64 ship addresses whose datagrams reached the shore most
 Each sender is a port on the relay's machine, and those run out. With Linux's usual 28,000, a forgotten address's port isn't used again until 20,000 more addresses have been forgotten. A reply that's later than that could reach the port's new owner.
 
 The relay has no accounts. Anyone who can reach it can join a call or send datagrams, so listen only where you trust the callers.
+
+## Trying it with jitter
+The link is steady unless you set `--jitter-ms N`, a whole number from 0 to 1,000. Each packet then gets an extra delay of 0 to `N` ms, scripted or live. To see whether your jitter buffer is large enough, run your software through this:
+
+    tmp/main --voyage example/fjord --listen 127.0.0.1:7400 --jitter-ms 30 \
+      --live-listen 127.0.0.1:7401 --live-shore 127.0.0.1:9000 --live-from 420000
+
+`talk 'LOOK 420000'` now ends with `LINK up kbps=704 delay_ms=40 jitter_ms=30`, and every arrival time includes the extra delay. The five-minute call's packets, which all took 48 ms, take from 48 to 78. So a buffer has to hold 30 ms to play them all. Raise `N` until your software stutters.
+
+Each extra delay is as likely as any other, and the two directions vary separately. It takes no time on the transmitter, so it lowers no rate and causes no congestion.
+
+- **A stutter can be repeated.** The same sizes at the same times get the same delays, in every call and every run. For other delays, start a millisecond later.
+- **Packets stay in order.** One waits for the packet ahead, so those that are sent less than `N` ms apart lean toward the longer delays, and may arrive together. None is more than `N` ms later than it would be without jitter.
+- **Jitter loses no packet,** so a promised call still gets through. One that it would carry into an outage, or past the voyage's end, arrives in the last millisecond before that.
+- **`WINDOWS` and `DAILY` don't count it.** They go by the satellite's own delay. If your call can bear 150 ms in all, with 30 ms of jitter, ask for 120.
 
 ## A voyage
 A voyage is a folder of four files, like example/fjord. Angles are in degrees, and times are in RFC 3339. It may last up to 100 days. The link is worked out before the relay listens, which takes about 7 s on four cores for a fortnight among mountains.
@@ -98,7 +113,7 @@ It's lines of text over TCP. Times are milliseconds since the departure.
 | Command | Answer |
 |-|-|
 | `OUTAGES` | An `OUTAGE` line for each, and then `END` with the totals. The cause is `terrain`, `ship:NAME` or `no_satellite`. If a turn would help, `any_of` has the whole-degree headings that clear all of it, and `steer` is the one that takes the smallest turn. An outage takes several lines, with one number, if its cause changes or no one heading lasts. |
-| `LOOK time` | `POSITION`, a `SATELLITE` line for each that's high enough, with what hides it, and then `LINK up …` or `LINK down`. |
+| `LOOK time` | `POSITION`, a `SATELLITE` line for each that's high enough, with what hides it, and then `LINK up …` or `LINK down`. `delay_ms` is the satellite's own, and `jitter_ms` follows it if there's any jitter. |
 | `WINDOWS length kbps delay` | A `WINDOW` line for each window that the call fits in, and then `END` with their number. `utc` is its beginning, `kbps` its lowest rate and `delay_ms` its greatest delay. `then` is what follows: `outage`, `voyage_over`, or `slow` if the link is up but not good. |
 | `DAILY length kbps delay first last zone` | A `DAY` line for each date that counts, and then `END` with the usual time and the totals. |
 | `JOIN name ship`, `JOIN name shore` | `READY`, once someone has joined the other side. Each call has a link to itself. |
@@ -135,7 +150,8 @@ These are proved of the link:
 
 - A packet is only given an arrival time if some satellite is in sight at every moment from its sending to its arrival. Arrivals are later than the sending, and in order.
 - Each second has the rate and the delay of the best satellite in sight, with a quarter of its rate if it grazes the land or is within 2° of the ship.
-- A packet takes just the time that the rate, the delay and the packets ahead of it call for. It's only lost if sight is lost in that time, or if it would wait over 2 s for its turn.
+- A packet takes just the time that the rate, the delay, its extra delay and the packets ahead of it call for. The extra delay is 0 to `N` ms, and is only cut short where sight ends. A packet is only lost if sight is lost before it could arrive with no extra delay, or if it would wait over 2 s for its turn.
+- With jitter, the same traffic loses just the packets that it would without, and keeps the transmitter just as busy. Each of the rest arrives no earlier, and at most `N` ms later.
 - A link is idle at first, and again within ten minutes of its latest packet. An idle link with ten minutes of sight ahead never loses a packet.
 
 Of the outages that are found:
@@ -147,7 +163,7 @@ Of the outages that are found:
 
 Of planning a call:
 
-- Where a call fits, an idle link loses none of the packets that keep to its rate and length. That's about the link, and doesn't rule out a call that's `jammed`, or a live burst that overflows a socket.
+- Where a call fits, an idle link loses none of the packets that keep to its rate and length, with any jitter. That's about the link, and doesn't rule out a call that's `jammed`, or a live burst that overflows a socket.
 - The search for windows finds every one that the call fits in, in order, and nothing else. Each has its true lowest rate, greatest delay and ending. They're found 10,000 at a time, and joining those batches is only tested.
 - Just the dates that count are found, in order. The usual time fits the most dates, with ties settled as above.
 - A date is `usual` exactly if that time fits, and `none` exactly if no start does. A `moved` date has its best start. Every `from`, `spare_ms` and `longest_ms` is exact.
@@ -155,7 +171,7 @@ Of planning a call:
 Of a call:
 
 - A caller is handed only those of its partner's packets that were given an arrival time, with those times, once each, unchanged and in order. None is handed over before it's due, and a caller is never told that nothing came while one is due.
-- If two calls on one voyage have got through the same sends and waits, they've had the same fates and deliveries, whichever caller ran ahead.
+- If two calls on one voyage, with the same jitter, have got through the same sends and waits, they've had the same fates and deliveries, whichever caller ran ahead.
 - Two callers never both have to wait, and nobody has to wait for a partner that has left. A call is only `jammed` if both are sending to a full inbox, and `partner_lost` only comes once all that the partner sent has been read.
 
 Of the live relay:
@@ -166,6 +182,7 @@ Of the live relay:
 These are only tested:
 
 - Reading the files, and the geometry that places the ship and the satellites and follows a sight line over the land. Sight lines are compared with a separate, slow calculation, over square and oblong cells, near and far. Which satellites are up is compared with a plain search of the table.
+- That the extra delays are equally likely, and unrelated from one packet to the next and between the directions. That `--jitter-ms` is read, that a live datagram gets its own direction's jitter, and that jitter changes no outage, window or daily time.
 - The warning about the grid. It's compared with a count in whole numbers, on drawn routes and grids.
 - Reading commands, and the wording of the answers. That includes the numbers and totals in `OUTAGES`, which are compared with `LOOK`, and whether a loss is called `outage` or `voyage_over`.
 - The numbers, dates, times of day and totals that `WINDOWS` and `DAILY` print. On drawn voyages, the windows are compared with `LOOK`, and the whole answer to `DAILY` with a slow model. That neither moves a clock is tested too, and so is that each answers within two seconds on a voyage of 100 days.
@@ -179,4 +196,4 @@ These are only tested:
 That a connection begins and finishes each command in turn is checked on every command, as the relay runs.
 
 ## The source
-In src/, route, grid, ship and sky read the four files. terrain and view work out what the antenna sees, forecast and outages do that for the whole voyage, and link decides each packet's fate. windows finds where a call fits, daily chooses its time by the rules in daily_rules, and promise proves that it gets through. call has the rules of a call, inbox holds a caller's packets, and history says what each caller should be told, for the proofs. exchange shares calls between connections, protocol and talk speak TCP, and outbox writes their answers. live carries UDP, with a lane for each direction, datagram reads a socket, senders keeps one toward the shore for each ship address, and journal prints what became of each datagram.
+In src/, route, grid, ship and sky read the four files. terrain and view work out what the antenna sees, forecast and outages do that for the whole voyage, and link decides each packet's fate. jitter draws its extra delay, and lateness proves that this only delays it. windows finds where a call fits, daily chooses its time by the rules in daily_rules, and promise proves that it gets through. call has the rules of a call, inbox holds a caller's packets, and history says what each caller should be told, for the proofs. exchange shares calls between connections, protocol and talk speak TCP, and outbox writes their answers. live carries UDP, with a lane for each direction, datagram reads a socket, senders keeps one toward the shore for each ship address, and journal prints what became of each datagram.
