@@ -89,7 +89,7 @@ Each extra delay is as likely as any other, and the two directions vary separate
 - **A stutter can be repeated.** The same sizes at the same times get the same delays, in every call and every run. For other delays, start a millisecond later.
 - **Packets stay in order.** One waits for the packet ahead, so those that are sent less than `N` ms apart lean toward the longer delays, and may arrive together. None is more than `N` ms later than it would be without jitter.
 - **Jitter loses no packet,** so a promised call still gets through. One that it would carry into an outage, or past the voyage's end, arrives in the last millisecond before that.
-- **`WINDOWS` and `DAILY` don't count it.** They go by the satellite's own delay. If your call can bear 150 ms in all, with 30 ms of jitter, ask for 120.
+- **`WINDOWS` and `DAILY` don't count it.** They go by the satellite's own delay, which also leaves out the time to transmit a packet. That's up to 20 ms in the five-minute call, so if it can bear 150 ms in all, with 30 ms of jitter, ask for 100.
 
 ## A voyage
 A voyage is a folder of four files, like example/fjord. Angles are in degrees, and times are in RFC 3339. It may last up to 100 days. The link is worked out before the relay listens, which takes about 7 s on four cores for a fortnight among mountains.
@@ -146,12 +146,14 @@ The usual time is the one that fits on the most dates. Ties go to the one whose 
 ## What's proved, and what's tested
 The relay looks at the sky once for each second of the voyage, and takes that to hold for the whole second. So "in sight" below means at the start of that second, and a packet can cross for up to a second after the last satellite has really gone. The proofs take as given where the ship and the satellites are then, and which of them the land hides or grazes. They don't rule out a crash.
 
+Where a proof says that a packet isn't lost, it means that the link gives it an arrival time. A scripted call can still be `jammed`, and a live datagram can still be dropped by a full socket buffer, with no warning. Jitter makes both likelier on a fast link, since it keeps more in flight and hands packets over in bursts.
+
 These are proved of the link:
 
 - A packet is only given an arrival time if some satellite is in sight at every moment from its sending to its arrival. Arrivals are later than the sending, and in order.
 - Each second has the rate and the delay of the best satellite in sight, with a quarter of its rate if it grazes the land or is within 2° of the ship.
 - A packet takes just the time that the rate, the delay, its extra delay and the packets ahead of it call for. The extra delay is 0 to `N` ms, and is only cut short where sight ends. A packet is only lost if sight is lost before it could arrive with no extra delay, or if it would wait over 2 s for its turn.
-- With jitter, the same traffic loses just the packets that it would without, and keeps the transmitter just as busy. Each of the rest arrives no earlier, and at most `N` ms later.
+- Given the same traffic, the link loses the same packets with jitter as without, and its transmitter is just as busy. Jitter makes each of the rest 0 to `N` ms later.
 - A link is idle at first, and again within ten minutes of its latest packet. An idle link with ten minutes of sight ahead never loses a packet.
 
 Of the outages that are found:
@@ -163,7 +165,7 @@ Of the outages that are found:
 
 Of planning a call:
 
-- Where a call fits, an idle link loses none of the packets that keep to its rate and length, with any jitter. That's about the link, and doesn't rule out a call that's `jammed`, or a live burst that overflows a socket.
+- Where a call fits, an idle link loses none of the packets that keep to its rate and length, with any jitter. They can take longer than the call's `delay`, which leaves out the jitter and the time to transmit them.
 - The search for windows finds every one that the call fits in, in order, and nothing else. Each has its true lowest rate, greatest delay and ending. They're found 10,000 at a time, and joining those batches is only tested.
 - Just the dates that count are found, in order. The usual time fits the most dates, with ties settled as above.
 - A date is `usual` exactly if that time fits, and `none` exactly if no start does. A `moved` date has its best start. Every `from`, `spare_ms` and `longest_ms` is exact.
@@ -176,7 +178,7 @@ Of a call:
 
 Of the live relay:
 
-- A datagram has the fate that it would have in a call that sent the same sizes at the same times. Nothing is sent on but the payloads that crossed, unchanged, and none before the relay's clock has reached its arrival time.
+- A datagram that the relay reads is given the arrival time, or the loss, that it would get in a call that sent the same sizes at the same times. Nothing is sent on but the payloads that crossed, unchanged, and none before the relay's clock has reached its arrival time.
 - A datagram keeps its ship address while it crosses. Toward the ship, it's handed to that address and no other. Working out which address a reply is for is only tested.
 
 These are only tested:
