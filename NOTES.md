@@ -1,9 +1,7 @@
 # Notes
 
 ## Open questions
-- Should jitter be able to reorder packets? The ticket makes each extra delay equally likely, but rule 5 keeps packets in order. So a packet waits for the one ahead, and those that are sent less than `N` ms apart lean toward the longer delays.
-- Should jitter be able to lose a packet? One whose extra delay ran into an outage, or past the voyage's end, would break rule 1 if it arrived, and rule 7 if it didn't. So its extra delay is cut short, and it arrives in the last millisecond of sight.
-- Should `WINDOWS` and `DAILY` count jitter as delay? The ticket doesn't name them, so they still go by the satellite's own. A promised call gets through, but its packets can take up to `N` ms more than the delay that it asked for.
+None.
 
 ## Rules that must always hold
 The relay looks at the sky once a second. In these rules, a satellite is "hidden" for the whole of a second if it's hidden at the start of that second, and otherwise for none of it. So an outage that falls between two looks isn't one.
@@ -18,6 +16,8 @@ The relay looks at the sky once a second. In these rules, a satellite is "hidden
 8. Every window that a call fits in is listed, and nothing else. A date is `none` only if no start fits, and no time fits more dates than the usual one.
 9. Jitter never makes a packet arrive more than `N` ms later than it would have without it, where `N` is `--jitter-ms`. It takes no time on the transmitter.
 10. Without `--jitter-ms`, or with 0, nothing jitters, and no answer mentions it.
+11. Jitter never reorders a packet, and never loses one.
+12. `WINDOWS` and `DAILY` go by the satellite's own delay. They count neither the jitter nor the time to transmit a packet.
 
 ## Other rules
 - A blocked packet is lost, not held.
