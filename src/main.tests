@@ -862,3 +862,93 @@ test "jitter changes no outage, window or daily time" {
 
   expect answers[0] == answers[1] and answers[0].contains("END windows=3\n")
 }
+
+// For ten minutes, the ship goes from one place to another on heading 0, with one satellite.
+fn with_small_voyage(
+  from: Str = "78,15",
+  to: Str = "78,15",
+  satellite: Str,
+  terrain: Str,
+  flags: [Str] = [],
+  scene: fn(),
+) {
+  (start, end) = ("2027-06-14T08:00:00Z", "2027-06-14T08:10:00Z")
+  with_relay(
+    "time,latitude,longitude,heading\n{start},{from},0\n{end},{to},\n",
+    "time,satellite,azimuth,elevation,kbps,delay_ms\n{start},s,{satellite},40\n{end},s,{satellite},40\n",
+    `{"antenna_height_m": 24, "min_elevation": 0, "obstructions": []}`,
+    terrain,
+    flags: flags,
+    scene,
+  )
+}
+
+test "the example has five outages along the edge of a cell, as it does just east of it" {
+  with_example(route: example_route.replace(",15.2,", each(",15.16,", ",15.160001,")), () => {
+    answer = send("planner", "OUTAGES\n")
+    var outages = Map<Text, (Text, Text)>()
+    for line in answer.lines() {
+      ["OUTAGE", number, from, until, ..] = line.words().list()[..] else continue
+      outages.get_or_insert(number, (from, until)).1 = until
+    }
+
+    expect outages.map((_, (from, until)) => "{from} {until}") == [
+      "from=0 until=158000",
+      "from=900000 until=1003000",
+      "from=1200000 until=1646000",
+      "from=2100000 until=2378000",
+      "from=2455000 until=2943000",
+    ]
+    expect answer.ends_with("END outages=5 down_ms=1473000 voyage_ms=3600000\n")
+    expect send("planner", "LOOK 409000\n").contains(" sight=clear\n")
+    expect send("planner", "DAILY 300000 256 150 10:00 10:15 +02:00\n")
+      .starts_with("DAY 2027-06-14 usual time=10:07 from=420000 spare_ms=179849\n")
+  })
+}
+
+test "2 cm west of that edge, the ship is in the western cell" {
+  with_example(route: example_route.replace(",15.2,", ",15.159999,"), () => {
+    expect send("planner", "OUTAGES\n").contains("END outages=5 down_ms=2185000 ")
+  })
+}
+
+// They meet at 78,15, and the two northern ones are sea.
+fn four_cells(southern_row: Str) -> Text {
+  "ncols 2\nnrows 2\nxllcorner 14.9\nyllcorner 77.9\ncellsize 0.1\n0 0\n{southern_row}"
+}
+
+fn expect_land_to_hide_all_or_nothing(is_hidden: Bool) {
+  answer = send("planner", "OUTAGES\n")
+  if is_hidden {
+    expect answer.starts_with("OUTAGE 1 from=0 until=600000 ")
+    expect answer.ends_with(" cause=terrain\nEND outages=1 down_ms=600000 voyage_ms=600000\n")
+  } else {
+    expect answer == "END outages=0 down_ms=0 voyage_ms=600000\n"
+  }
+
+  expect warnings().is_empty()
+}
+
+test "a sight line along an edge is in the eastern cell, or the one that's there" {
+  (row, longitude, is_hidden) = each(
+    ("0 900", "15", true),
+    ("0 900", "15.1", true),
+    ("900 0", "15", false),
+    ("900 0", "14.9", true),
+  )
+  with_small_voyage(
+    "78.01,{longitude}",
+    "78.03,{longitude}",
+    "180,5,20000",
+    four_cells(row),
+    () => { expect_land_to_hide_all_or_nothing(is_hidden) },
+  )
+}
+
+// A great circle that sets out due west bends toward the equator.
+test "a ship on a corner is in the north-eastern cell" {
+  azimuth = each(0, 45, 180, 270)
+  with_small_voyage(satellite: "{azimuth},5,20000", terrain: four_cells("900 0"), () => {
+    expect_land_to_hide_all_or_nothing(azimuth == 270)
+  })
+}
