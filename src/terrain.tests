@@ -85,6 +85,78 @@ test "a ship that the grid puts inside a hill sees nothing, even overhead" {
   expect look(grid_of(0.0, 0.0, 1.0, 1, [19]), 0.5, 0.5, 0.0, 0.0) == :clear
 }
 
+// A route's geometry leaves the ship this far from where the planner put it.
+fn rounding_error(edit rng: random.Rng) -> F64 { F64(rng.below(21) - 10) * 1e-13 }
+
+// The grid has four cells each way. The ship is on one of its ten lines, though perhaps past the
+// grid's end. Just inside is a millimetre or so.
+test "a ship on an edge sees what it would just inside the cell that owns the edge" (seed: u32) {
+  var rng = random.new(seed)
+  (south, west) = ([78.0, -77.3, 45.1][rng.below(3)], [15.1, -0.02, 179.98, -345.0][rng.below(4)])
+  (cell, stretch) = ([0.001, 0.004, 0.01][rng.below(3)], [1.0, 2.5, 5.0][rng.below(3)])
+  heights = List.filled_by(16, _ => if rng.below(3) == 0 { 9000 } else { 0 })
+  land = grid_of(south, west, cell, 4, heights, stretch)
+  for _ in 0..100 {
+    (line, along) = (rng.below(5), 6.0 * rng.float() - 1.0)
+    inward = if line == 4 { -1e-8 } else { 1e-8 }
+    is_meridian = rng.below(2) == 0
+    (row, column) = if is_meridian { (along, F64(line)) } else { (F64(line), along) }
+    latitude = south + row * cell
+    longitude = sphere.within_half_turn(west + column * cell * stretch)
+
+    // Due east or west is left to the tests of corners. From just inside, such a line takes many
+    // metres to bend across its parallel, and may pass a cell by.
+    step = if is_meridian { 90 } else { 180 }
+    azimuth =
+      F64(if rng.below(2) == 0 { step * rng.below(360 / step) } else { 5 + 10 * rng.below(36) })
+    elevation = [0.0, 5.0, 30.0, 90.0][rng.below(4)]
+    inside = if is_meridian {
+      look(land, latitude, longitude + inward, azimuth, elevation)
+    } else {
+      look(land, latitude + inward, longitude, azimuth, elevation)
+    }
+
+    (north, east) = (rounding_error(edit rng), rounding_error(edit rng))
+    expect look(land, latitude + north, longitude + east, azimuth, elevation) == inside
+  }
+}
+
+// On the equator, a line due east or west keeps to its edge too.
+test "from a corner, a line is hidden by just the ship's cell and the one that it enters" (
+  seed: u32,
+) {
+  var rng = random.new(seed)
+  (north_west, north_east, south_west, south_east) = (0, 1, 2, 3)
+  for hill in 0..4 {
+    land = grid_of(-0.1, 14.9, 0.1, 2, List.filled_by(4, i => if i == hill { 900 } else { 0 }))
+    for azimuth in 0..360 by 15 {
+      entered = match azimuth {
+        0..=90 => north_east
+        91..=180 => south_east
+        181..=269 => south_west
+        else => north_west
+      }
+
+      (north, east) = (rounding_error(edit rng), rounding_error(edit rng))
+      cover = look(land, north, 15.0 + east, F64(azimuth), 5.0)
+      if hill == north_east or hill == entered {
+        expect cover is :hidden(_)
+      } else {
+        expect cover == :clear
+      }
+    }
+  }
+}
+
+test "the seam of a grid of the whole Earth belongs to the cell east of it" {
+  longitude = each(-180.0, 180.0, 180.0 - 1e-12, -180.0 + 1e-12)
+  azimuth = each(0.0, 90.0, 180.0, 270.0)
+  expect look(grid_of(-45.0, -180.0, 90.0, 4, [900, 0, 0, 0]), 1.0, longitude, azimuth, 5.0)
+    is :hidden(_)
+  cover = look(grid_of(-45.0, -180.0, 90.0, 4, [0, 0, 0, 900]), 1.0, longitude, azimuth, 5.0)
+  expect (cover is :hidden(_)) == (azimuth == 270.0)
+}
+
 // The reference uses the navigator's formulas and an exact sphere, and none of the code's geometry.
 const radius = 6_371_000.0
 
