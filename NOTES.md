@@ -18,12 +18,14 @@ The relay looks at the sky once a second. In these rules, a satellite is "hidden
 10. Without `--jitter-ms`, or with 0, nothing jitters, and no answer mentions it.
 11. Jitter never reorders a packet, and never loses one.
 12. `WINDOWS` and `DAILY` go by the satellite's own delay. They count neither the jitter nor the time to transmit a packet.
+13. A ship that sails along a cell's edge has the outages that it would have just inside the cell that owns that edge.
 
 ## Other rules
 - A blocked packet is lost, not held.
 - A satellite gives a quarter of its rate within 2° of a part of the ship, or within 2° above the land. Passing beside a cliff doesn't slow the link.
 - Sight is decided with angles rounded to 0.01°.
 - A terrain cell is a block with a flat top. If the grid is so coarse that the ship's own cell is higher than its antenna, that's an outage caused by terrain.
+- Within 0.000000001° of a cell's edge, which is 0.1 mm at most, counts as exactly on it. A sight line that sets out due east or west is a great circle, so it bends off its parallel toward the equator at once.
 - A ship that's exactly on the terrain grid's edge is on the grid. One that's on it gets no warning, even if its sight lines leave the grid.
 - The Earth is a sphere. Refraction, weather, and the ship's roll and pitch are left out.
 - An obstruction's edges are part of it. A satellite at exactly `min_elevation` can be used.

@@ -101,6 +101,8 @@ A voyage is a folder of four files, like example/fjord. Angles are in degrees, a
 | ship.json | The antenna's height above the sea, the lowest elevation that it can use, and the obstructions. Each runs clockwise from `from` to `to`, counted from the bow, and up to the elevation `top`. |
 | satellites.csv | `time,satellite,azimuth,elevation,kbps,delay_ms`, as seen from the ship, with azimuths from true north. A satellite moves steadily from one row to its next, with the first row's rate and one-way delay. It's absent between rows that are more than `--max-gap` apart, which is 10m unless you set it. |
 
+A ship or a sight line that's exactly on the edge between two cells is in the eastern one, or the northern one. On the grid's outer edge, it's in the cell that's there.
+
 If the ship is outside the terrain grid at the start of any second, the relay writes one line to standard error before it listens, and then runs as usual. A cell with no data is on the grid. The time is in milliseconds since the departure:
 
     warning: off the terrain grid for 946 of 3600 seconds, first at 2654000; that is taken as open sea
@@ -183,7 +185,7 @@ Of the live relay:
 
 These are only tested:
 
-- Reading the files, and the geometry that places the ship and the satellites and follows a sight line over the land. Sight lines are compared with a separate, slow calculation, over square and oblong cells, near and far. Which satellites are up is compared with a plain search of the table.
+- Reading the files, and the geometry that places the ship and the satellites and follows a sight line over the land. Sight lines are compared with a separate, slow calculation, over square and oblong cells, near and far. Those from a cell's edge are compared with those from just inside it. Which satellites are up is compared with a plain search of the table.
 - That the extra delays are equally likely, and unrelated from one packet to the next and between the directions. That `--jitter-ms` is read, that a live datagram gets its own direction's jitter, and that jitter changes no outage, window or daily time.
 - The warning about the grid. It's compared with a count in whole numbers, on drawn routes and grids.
 - Reading commands, and the wording of the answers. That includes the numbers and totals in `OUTAGES`, which are compared with `LOOK`, and whether a loss is called `outage` or `voyage_over`.

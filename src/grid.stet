@@ -5,7 +5,7 @@ import ./sphere { Point }
 const max_height_m = 9000.0  // Nothing on the Earth is higher, so such a grid isn't in metres.
 const byte_order_mark = "\u{feff}"
 
-// In degrees, and about 0.1 mm. Rounding moves a ship that's on the grid's edge by less than this.
+// In degrees, and about 0.1 mm. Rounding moves a ship that's on a cell's edge by less than this.
 const edge_width = 1e-9
 
 const header_keys: List<Text> = [
@@ -36,12 +36,32 @@ pub fn Grid.middle_of(self, column: Int, row: Int) -> Point {
   }
 }
 
-// The edges are part of the grid. Longitudes repeat, so its corner may be a whole turn away.
-pub fn Grid.covers(self, point: Point) -> Bool {
-  north = point.latitude - @south_west.latitude
-  east = (point.longitude - @south_west.longitude + edge_width).floor_mod(360.0) - edge_width
-  -edge_width <= north <= F64(@rows) * @cell_height + edge_width
-    and east <= F64(@columns) * @cell_width + edge_width
+// Returns so many degrees as a number of cells, which is whole if they end on an edge.
+fn in_cells(degrees: F64, cell_size: F64) -> F64 {
+  cells = degrees / cell_size
+  edge = (cells + 0.5).floor()
+  if (cells - edge).abs() * cell_size <= edge_width { edge } else { cells }
+}
+
+pub fn Grid.rows_to(self, latitude: F64) -> F64 {
+  in_cells(latitude - @south_west.latitude, @cell_height)
+}
+
+pub fn Grid.columns_in(self, degrees: F64) -> F64 { in_cells(degrees, @cell_width) }
+
+// Returns degrees east of the western edge. Longitudes repeat, so that may be a whole turn away.
+pub fn Grid.degrees_to(self, longitude: F64) -> F64 {
+  (longitude - @south_west.longitude + edge_width).floor_mod(360.0) - edge_width
+}
+
+// An edge belongs to the cell east or north of it, and the grid's own to the cell that's there.
+pub fn cell_at(position: F64, cells: Size) -> Int { position.floor().to_int_clamped(0, cells - 1) }
+
+// Returns the column and the row, or none if the point is off the grid.
+pub fn Grid.cell_under(self, point: Point) -> (Int, Int)? {
+  (across, up) = (@columns_in(@degrees_to(point.longitude)), @rows_to(point.latitude))
+  if not (across <= F64(@columns) and 0.0 <= up <= F64(@rows)) { return none }
+  (cell_at(across, @columns), cell_at(up, @rows))
 }
 
 type Header { values: Map<Text, F64> = Map() }

@@ -8,6 +8,9 @@ import ./sphere { Point, earth_radius_m }
 // stride of this length strays from it by 3 cm.
 const stride_m = 500.0
 
+// A ship on an edge is just inside its own cell, so any other is at least this far away.
+const hair_m = 1e-6
+
 pub type Cover = clear | grazing | hidden(by: Point)
 
 type Ray { start_m: F64, slope: F64 }
@@ -25,10 +28,14 @@ fn Ray.height_m(self, distance_m: F64) -> F64 {
 // its progress is 0, and `change` further on when its progress is 1.
 type Axis { start: F64, change: F64, cells: Size }
 
+fn Axis.new(start: F64, end: F64, cells: Size) -> Axis {
+  Axis { start, change: end - start, cells }
+}
+
 // Returns the progress at which the stride enters the grid, and at which it leaves.
 fn Axis.overlap(self) -> (F64, F64) {
   if @change == 0.0 {
-    return if 0.0 <= @start < F64(@cells) { (0.0, 1.0) } else { (1.0, 0.0) }
+    return if 0.0 <= @start <= F64(@cells) { (0.0, 1.0) } else { (1.0, 0.0) }
   }
 
   (low, high) = (-@start / @change, (F64(@cells) - @start) / @change)
@@ -36,9 +43,7 @@ fn Axis.overlap(self) -> (F64, F64) {
 }
 
 // On the grid's edge, rounding may put the stride just outside it.
-fn Axis.cell_at(self, progress: F64) -> Int {
-  (@start + @change * progress).floor().to_int_clamped(0, @cells - 1)
-}
+fn Axis.cell_at(self, progress: F64) -> Int { grid.cell_at(@start + @change * progress, @cells) }
 
 // Returns the progress at which the stride leaves a cell.
 fn Axis.exit_from(self, cell: Int) -> F64 {
@@ -60,15 +65,17 @@ fn cover_of_stride(land: Grid, beam: Beam, start_m: F64, across: Axis, up: Axis)
   end = across_out.min_ignoring_nan(up_out).min_ignoring_nan(1.0)
   var column = across.cell_at(progress), row = up.cell_at(progress), cover = Cover.clear
   while progress < end and 0 <= column < land.columns and 0 <= row < land.rows {
-    distance_m = start_m + progress * stride_m
+    distance_m = (start_m + progress * stride_m).max_ignoring_nan(hair_m)
     height_m = land.height_m(column, row)
     if height_m > beam.lower.height_m(distance_m) {
       if height_m > beam.line.height_m(distance_m) { return :hidden(land.middle_of(column, row)) }
       cover = :grazing
     }
 
+    // A line through a corner doesn't pass over the cells to either side.
     (column_exit, row_exit) = (across.exit_from(column), up.exit_from(row))
-    if column_exit < row_exit { column = across.next_cell(column) } else { row = up.next_cell(row) }
+    if not row_exit < column_exit { column = across.next_cell(column) }
+    if not column_exit < row_exit { row = up.next_cell(row) }
     progress = column_exit.min_ignoring_nan(row_exit)
   }
 
@@ -77,6 +84,10 @@ fn cover_of_stride(land: Grid, beam: Beam, start_m: F64, across: Axis, up: Axis)
 
 pub fn cover_from(land: Grid, eye: Point, eye_height_m: F64, direction: Direction) -> Cover {
   require direction.elevation >= 0
+
+  if land.cell_under(eye) is some((column, row)) and land.height_m(column, row) > eye_height_m {
+    return :hidden(land.middle_of(column, row))
+  }
 
   beam = Beam {
     line: Ray(eye_height_m, direction.elevation),
@@ -87,17 +98,17 @@ pub fn cover_from(land: Grid, eye: Point, eye_height_m: F64, direction: Directio
   var cover = Cover.clear, from = eye, start_m = 0.0
   while beam.lower.height_m(start_m) < land.peak_m {
     to = track.point_at((start_m + stride_m) / earth_radius_m)
-    up = Axis {
-      start: (from.latitude - land.south_west.latitude) / land.cell_height,
-      change: (to.latitude - from.latitude) / land.cell_height,
-      cells: land.rows,
-    }
+    up = Axis(land.rows_to(from.latitude), land.rows_to(to.latitude), land.rows)
 
     // Longitudes repeat, so the stride may meet the grid a whole turn to either side.
-    east = (from.longitude - land.south_west.longitude).floor_mod(360.0)
-    change = sphere.within_half_turn(to.longitude - from.longitude) / land.cell_width
+    east = land.degrees_to(from.longitude)
+    change = sphere.within_half_turn(to.longitude - from.longitude)
     for turn in [0.0, -360.0, 360.0] {
-      across = Axis { start: (east + turn) / land.cell_width, change, cells: land.columns }
+      across =
+        Axis(land.columns_in(east + turn), land.columns_in(east + turn + change), land.columns)
+
+      // Where a grid goes right round the Earth, its eastern edge belongs to its first column.
+      if turn > 0.0 and across.start == F64(land.columns) and across.change == 0.0 { continue }
       match cover_of_stride(land, beam, start_m, across, up) {
         :hidden(by) => return :hidden(by)
         :grazing => cover = :grazing
