@@ -517,8 +517,13 @@ test "the ship's software is a new caller on a new port, and is answered until t
 
 // The link has 704 kbps and a delay of 40 ms. The scene is given the ship's sockets and the
 // shore's.
-fn with_ship_sockets(count: Size, flags: [Str] = [], scene: fn([net.Socket], net.Socket)) {
-  with_example(flags: live_flags + ["--live-from", "300000"] + flags, () => {
+fn with_ship_sockets(
+  count: Size,
+  flags: [Str] = [],
+  from_ms: Str = "300000",
+  scene: fn([net.Socket], net.Socket),
+) {
+  with_example(flags: live_flags + ["--live-from", from_ms] + flags, () => {
     sim.set_max_delay(0ms)
     ships = List.filled_by(count, _ => {
       :ok(socket) = Udp.connect("127.0.0.1", 8091) else panic("no route to the relay")
@@ -531,11 +536,11 @@ fn with_ship_sockets(count: Size, flags: [Str] = [], scene: fn([net.Socket], net
 
 fn write(socket: net.Socket, text: Str) { expect Udp.write(socket, text) is :sent }
 
-// Returns each datagram that arrives within a second, with its sender.
-fn hear(socket: net.Socket) -> List<(Text, net.Peer)> {
+// Returns each datagram that arrives within the time limit, with its sender.
+fn hear(socket: net.Socket, limit: Duration = 1s) -> List<(Text, net.Peer)> {
   var heard = List<(Text, net.Peer)>(), bytes = List<u8>()
   tasks.limit_waits(
-    1s,
+    limit,
     () => while Udp.receive(socket, edit bytes, 1 << 16) is :ok(_, sender) {
       heard.push((replace(edit bytes, []).utf8_lossy(), sender))
     },
@@ -544,8 +549,8 @@ fn hear(socket: net.Socket) -> List<(Text, net.Peer)> {
   heard
 }
 
-fn texts_heard(sockets: [net.Socket]) -> List<List<Text>> {
-  tasks.map(sockets, socket => hear(socket).map(((text, _)) => text))
+fn texts_heard(sockets: [net.Socket], limit: Duration = 1s) -> List<List<Text>> {
+  tasks.map(sockets, socket => hear(socket, limit).map(((text, _)) => text))
 }
 
 fn echo(shore: net.Socket, heard: [(Text, net.Peer)]) {
@@ -601,13 +606,70 @@ test "the ship's sockets share one link" {
   })
 }
 
-test "seventy sockets all reach the shore, and the latest 64 get their replies" {
+test "seventy sockets all reach the shore, and get their replies" {
   with_ship_sockets(70, (ships, shore) => {
     for i, socket in ships { write(socket, "{i}") }
     heard = hear(shore)
     expect heard.map(((text, _)) => text) == List.filled_by(70, i => "{i}")
     echo(shore, heard)
-    for i, texts in texts_heard(ships) { expect texts == ["{i}"] or (i < 6 and texts.is_empty()) }
+    for i, texts in texts_heard(ships) { expect texts == ["{i}"] }
+  })
+}
+
+// Answers each datagram as it comes, until the time is up.
+fn serve_echoes(shore: net.Socket, limit: Duration) {
+  var bytes = List<u8>()
+  tasks.limit_waits(
+    limit,
+    () => while Udp.receive(shore, edit bytes, 1 << 16) is :ok(_, sender) {
+      expect Udp.reply(shore, sender, replace(edit bytes, [])) is :sent
+    },
+  )
+}
+
+test "up to 500 sockets that send in turn get every reply, with the most jitter" {
+  count = each(100, 500)
+  with_ship_sockets(count, ["--jitter-ms", "1000"], "420000", (ships, shore) => {
+    (_, _, heard) = tasks.all(
+      () => serve_echoes(shore, 11s),
+      () => for i in 0..8000 {
+        write(ships[i % count], i.zero_pad(32))
+        _ = tasks.sleep(1ms)
+      },
+      () => texts_heard(ships, 11s),
+    )
+
+    for i, texts in heard {
+      expect texts == List.filled_by(8000 / count, turn => (turn * count + i).zero_pad(32))
+    }
+
+    expect warnings().is_empty()
+  })
+}
+
+const crowd_warning = "warning: over 500 ship addresses within a second; replies may be dropped"
+
+// At 2 ms apart, each address is forgotten just a second after its datagram reached the shore.
+test "the latest 500 sockets get late replies, and forgetting one within a second warns once" {
+  (count, gap, expected_warnings) =
+    each((500, 1ms, 0), (501, 1ms, 1), (600, 1ms, 1), (600, 2ms, 0), (600, 5ms, 0))
+  with_ship_sockets(count, from_ms: "420000", (ships, shore) => {
+    (_, heard) = tasks.all(
+      () => for socket in ships {
+        write(socket, "x")
+        _ = tasks.sleep(gap)
+      },
+      () => hear(shore, gap * count + 2s),
+    )
+
+    expect heard.size == count
+    for i in 0..count {
+      echo(shore, heard[i..i + 1])
+      _ = tasks.sleep(1ms)
+    }
+
+    for i, texts in texts_heard(ships) { expect texts.size == Int(i >= count - 500) }
+    expect warnings() == List<Text>.filled(expected_warnings, crowd_warning)
   })
 }
 
