@@ -129,24 +129,32 @@ fn crossings(forecast: Forecast, sender: Side, script: [Datagram]) -> List<Datag
   crossed
 }
 
-// Whether this is one of the 64 senders that the shore has heard from most recently.
-fn is_recent(sender: Int, heard: [Datagram]) -> Bool {
-  latest = heard.find_last_where(each => each.socket == sender) else return false
-  Set.of(heard[latest..].map(each => each.socket)).size <= 64
+// What the shore should hear of the ship's crossings. `owners` has the ship socket behind each
+// sender, and `forgotten_at` the time at which a sender drops out of the latest 500.
+data Shore {
+  heard: List<Datagram> = [],
+  owners: List<Int> = [],
+  forgotten_at: Map<Int, Int> = Map(),
+  is_crowded: Bool = false,
 }
 
-// Returns what the shore should hear of the ship's crossings, and the ship socket behind each
-// sender.
-fn as_heard_on_shore(crossed: [Datagram]) -> (List<Datagram>, List<Int>) {
-  var heard = List<Datagram>(), owners = List<Int>()
+fn shore_after(crossed: [Datagram]) -> Shore {
+  // `latest` has the last datagram of each sender that's remembered, oldest first.
+  var shore = Shore {}, latest = List<Datagram>()
   for each in crossed {
-    known = owners.find_last_where(owner => owner == each.socket)
-    if not (known is some(sender) and is_recent(sender, heard)) { owners.push(each.socket) }
-    socket = owners.find_last_where(owner => owner == each.socket) else panic("it has a sender")
-    heard.push(Datagram { ..each, socket })
+    known = latest.find_where(other => shore.owners[other.socket] == each.socket)
+    socket = if known is some(i) { latest.remove(i).socket } else { shore.owners.size }
+    if known is none { shore.owners.push(each.socket) }
+    shore.heard.push(Datagram { ..each, socket })
+    latest.push(Datagram { ..each, socket })
+    if latest.size > 500 {
+      oldest = latest.remove(0)
+      shore.forgotten_at[oldest.socket] = each.at
+      if each.at - oldest.at < 1000 { shore.is_crowded = true }
+    }
   }
 
-  (heard, owners)
+  shore
 }
 
 // No two have the same payload. A few are large enough to fill the link's queue.
@@ -157,33 +165,51 @@ fn numbered(edit rng: random.Rng, at: Int, socket: Int, number: Int) -> Datagram
 
 // Both sides send before the cliff, behind it and after it. The shore answers any sender that it
 // has ever heard, so some are forgotten by then, and some while the answer is on its way.
-test "each reply reaches just the socket that it's for, while that's among the latest 64" (
+test "each reply reaches just its own socket, while that's among the latest 500, or there's a warning" (
   seed: u32,
 ) with fake_net {
-  forecast = Forecast(samples.fjord())
   var rng = random.new(seed), from_ship = List<Datagram>(), from_shore = List<Datagram>()
-  sockets = [2, 64, 65, 90, 300][rng.below(5)]
-  var at = 15_000
-  while at < 33_000 {
-    socket = rng.below(sockets)
-    from_ship.push(numbered(edit rng, at, socket, from_ship.size))
-    at += [0, 0, 1, 5, 30, 150][rng.below(6)]
+  sky = samples.fixed_sky(["east,90,20,{[80, 20_000, 20_000][rng.below(3)]},100"])
+
+  // More jitter would land hundreds in the last millisecond of sight. The simulated clock moves on
+  // by itself during so much work, so main.tests tries that, without timing each datagram.
+  forecast = Forecast(samples.fjord(sky), [0, 30][rng.below(2)])
+  sockets = [2, 500, 501, 560, 1000][rng.below(5)]
+
+  // The sockets take turns, but now and then one sends out of turn. The pace is slow or fast at
+  // first, and then may change.
+  var at = 15_000, turn = 0
+  for _ in 0..2 {
+    gaps = [[0, 0, 1, 5, 30, 150], [0, 1, 1, 2, 2, 5], [0, 1, 1, 2, 2, 2]][rng.below(3)]
+    for _ in 0..700 {
+      if at >= 33_000 { break }
+      is_in_turn = rng.below(10) > 0
+      socket = if is_in_turn { turn % sockets } else { rng.below(sockets) }
+      from_ship.push(numbered(edit rng, at, socket, from_ship.size))
+      turn += Int(is_in_turn)
+      at += gaps[rng.below(6)]
+    }
+
+    at = max(at, [0, 19_500, 29_900][rng.below(3)])
   }
 
-  (on_shore, owners) = as_heard_on_shore(crossings(forecast, :ship, from_ship))
+  shore = shore_after(crossings(forecast, :ship, from_ship))
   var accepted = List<Datagram>()
   for time in 15_000..34_000 by 61 {
-    // At a tie, the relay may either forget the sender or take the reply first.
-    if on_shore.any(each => each.at == time) { continue }
-    heard = on_shore.filter(each => each.at < time)
+    heard = shore.heard[..shore.heard.partition_point(each => each.at < time)]
     reply = numbered(edit rng, time, (rng.choice(heard) else continue).socket, from_shore.size)
-    if is_recent(reply.socket, heard) {
-      accepted.push(Datagram { ..reply, socket: owners[reply.socket] })
+    forgotten_at: Int = shore.forgotten_at.get(reply.socket) else Int.max_value()
+
+    // At a tie, the relay may either forget the sender or take the reply first.
+    if time == forgotten_at { continue }
+    if time < forgotten_at {
+      accepted.push(Datagram { ..reply, socket: shore.owners[reply.socket] })
     }
 
     from_shore.push(reply)
   }
 
   on_ship = crossings(forecast, :shore, accepted).sorted_by(each => each.socket)
-  expect play(forecast, [from_ship, from_shore]) == [on_ship, on_shore]
+  expect play(forecast, [from_ship, from_shore]) == [on_ship, shore.heard]
+  expect Log.line.calls.size == Int(shore.is_crowded)
 }
