@@ -19,6 +19,7 @@ The relay looks at the sky once a second. In these rules, a satellite is "hidden
 11. Jitter never reorders a packet, and never loses one.
 12. `WINDOWS` and `DAILY` go by the satellite's own delay. They count neither the jitter nor the time to transmit a packet.
 13. A ship that sails along a cell's edge has the outages that it would have just inside the cell that owns that edge.
+14. With up to 500 ship addresses, none is forgotten, and each reply reaches its own socket and no other.
 
 ## Other rules
 - A blocked packet is lost, not held.
@@ -47,6 +48,7 @@ The relay looks at the sky once a second. In these rules, a satellite is "hidden
 - If `first` and `last` are the same, each date has that one start. A zone of `-00:00` is UTC.
 - A zone can put a date just outside the years 0 to 9999. Its year is then written as `-0001` or `10000`.
 - A reply to a forgotten ship address takes no time on the link, and no line is printed for it. That includes one that was still waiting to be read when the address was forgotten. If that address sends again, the shore sees a new sender.
+- The warning about over 500 ship addresses goes by when datagrams were really handed to the shore, which on a busy machine may be later than their printed times.
 - A forgotten ship address's port rests until 20,000 more addresses have been forgotten, and rule 5 doesn't cover a reply that's later than that. A machine with fewer than Linux's usual 28,000 ports reuses them sooner, taking the one that has rested longest of 64 that it draws.
 - Replies to different ship addresses that are waiting to be read at the same moment may take the link in either order. The printed lines give the order.
 - A name in `--live-shore` is looked up again for each new ship address, and live datagrams wait for that. Give a numeric address if lookups are slow, or if the name stands for several servers.

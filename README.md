@@ -70,7 +70,9 @@ The ship's first datagram is sent at `--live-from`, here ten seconds before that
 
 The shore sees each ship address (host and port) as a sender of its own, and what it sends back to that sender goes to that address alone. So a program that's restarted on a new port is a new caller. They all share the ship's one link, with one queue in each direction and one clock.
 
-The relay remembers the 64 ship addresses whose datagrams reached the shore most recently, however long they've been silent. A new address is never turned away, and takes the place of the oldest. A datagram that was already given an arrival time still arrives, but later replies to a forgotten address are dropped.
+The relay remembers the 500 ship addresses whose datagrams reached the shore most recently, however long they've been silent. A new address is never turned away, and takes the place of the oldest. A datagram that was already given an arrival time still arrives, but later replies to a forgotten address are dropped. The first time that an address is forgotten less than a second after its latest datagram reached the shore, the relay writes this to standard error, and carries on:
+
+    warning: over 500 ship addresses within a second; replies may be dropped
 
 Each sender is a port on the relay's machine, and those run out. With Linux's usual 28,000, a forgotten address's port isn't used again until 20,000 more addresses have been forgotten. A reply that's later than that could reach the port's new owner.
 
@@ -194,7 +196,7 @@ These are only tested:
 - That answers are written out whole and in order, and are the same however late a caller reads them.
 - That a call is refused at the same point each time. Generated calls are played with the callers running at different speeds, and 32 calls are played at once on the built program.
 - That the live clock keeps real time, and that each datagram is read whole and goes to the right socket once, in order and without delay. On a simulated network that's checked to the millisecond, with both sides sending at once.
-- That the ship's sockets share one link, that each is a sender of its own and gets its own replies, and which of them are remembered. Drawn traffic from up to 300 sockets is compared with a plain model. The resting of ports is tried on the built program, with 60,000 addresses, and so is the order of replies under overload.
+- That the ship's sockets share one link, that each is a sender of its own and gets its own replies, which of them are remembered, and the warning about too many. Drawn traffic from up to 1,000 sockets is compared with a plain model. The resting of ports is tried on the built program, with 60,000 addresses, and so is the order of replies under overload.
 - That the lines which are waiting when the relay is stopped get printed, if their reader comes within a second.
 
 That a connection begins and finishes each command in turn is checked on every command, as the relay runs.

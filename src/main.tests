@@ -673,6 +673,20 @@ test "the latest 500 sockets get late replies, and forgetting one within a secon
   })
 }
 
+test "the warning's second counts from an address's latest datagram, and not its first" {
+  with_ship_sockets(501, (ships, _) => {
+    write(ships[0], "x")
+    wait(5s)
+    for socket in ships {
+      write(socket, "x")
+      _ = tasks.sleep(1ms)
+    }
+
+    wait(1s)
+    expect warnings() == [crowd_warning]
+  })
+}
+
 test "live options that make no sense are refused" {
   flags = each("--live-listen 127.0.0.1:8091", "--live-shore 127.0.0.1:9000", "--live-from 100000")
   with_relay(autostart: false, () => {

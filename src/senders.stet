@@ -7,7 +7,10 @@ import settings
 import tasks
 import ./datagram { Received, receive }
 
-const max_senders = 64
+const max_senders = 500
+
+// An address that's forgotten this soon after its latest datagram may well have a reply coming.
+const reply_time = 1s
 
 // The system picks each socket's port, and may pick one that a forgotten address had. A late reply
 // to that address would then go to the new one. So a port rests until this many more have been
@@ -26,14 +29,18 @@ fn opened(take request: Request<Sender>) -> Response<Sender> { Opened.handle(req
 
 fn replies(take request: Request<Reply>) -> Response<Reply> { Replies.handle(request) }
 
+// `heard_at` is when the address's latest datagram reached the shore.
+type Remembered { socket: net.Socket, heard_at: MonotonicTime }
+
 // `spare` is opened ahead, so that the first datagram doesn't wait for a name to be looked up.
 // `forgotten` counts addresses, and `freed_at` has that count for when each port was last given up.
 pub type Senders {
   shore: settings.Peer,
   spare: net.Socket?,
-  sockets: Lru<net.Peer, net.Socket>,
+  sockets: Lru<net.Peer, Remembered>,
   forgotten: Size = 0,
   freed_at: Map<Int, Size> = Map(),
+  has_warned: Bool = false,
 }
 
 pub fn connect(shore: settings.Peer) -> net.Socket? {
@@ -66,9 +73,13 @@ fn Senders.open_socket(edit self) -> net.Socket? {
 }
 
 fn Senders.forget_oldest(edit self) {
-  (_, socket) = @sockets.pop_oldest() else panic("it remembers an address")
+  (_, oldest) = @sockets.pop_oldest() else panic("it remembers an address")
   @forgotten += 1
-  @freed_at[port_of(socket)] = @forgotten
+  @freed_at[port_of(oldest.socket)] = @forgotten
+  if not @has_warned and Clock.monotonic() - oldest.heard_at < reply_time {
+    @has_warned = true
+    Log.line("warning: over {max_senders} ship addresses within a second; replies may be dropped")
+  }
 }
 
 // The first write may only report that an earlier datagram found nobody listening.
@@ -79,14 +90,17 @@ fn write(socket: net.Socket, payload: [u8]) -> Bool {
 // Hands a datagram to the shore. A new address takes the place of the one that's been silent
 // longest.
 pub fn Senders.send(edit self, ship_address: net.Peer, payload: [u8]) -> Bool {
-  if @sockets.lookup(ship_address) is some(socket) { return write(socket, payload) }
+  if edit @sockets.lookup(ship_address) is some(known) {
+    known.heard_at = Clock.monotonic()
+    return write(known.socket, payload)
+  }
 
   socket = @open_socket() else return false
   if not write(socket, payload) { return false }
 
   if @sockets.size() == max_senders { @forget_oldest() }
   sender = Sender { ship_address, socket: socket.id() }
-  _ = @sockets.put(ship_address, socket, weight: 1)
+  _ = @sockets.put(ship_address, Remembered { socket, heard_at: Clock.monotonic() }, weight: 1)
   _ = queue.put(opened, sender)
   true
 }
@@ -119,7 +133,7 @@ pub fn read_replies() {
 
 fn Senders.remembers(self, sender: Sender) -> Bool {
   index = @sockets.peek_index(sender.ship_address) else return false
-  @sockets.value(index).id() == sender.socket
+  @sockets.value(index).socket.id() == sender.socket
 }
 
 // Waits for a datagram from the shore, and returns it with the ship address that it's for. One for

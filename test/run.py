@@ -227,9 +227,42 @@ def late_replies_to_forgotten_addresses():
 
         for payload, sender in heard:
             shore.sendto(payload, sender)
-        assert [ship.recv(9) for ship in ships[-64:]] == [payload for payload, _ in heard[-64:]]
+        assert [ship.recv(9) for ship in ships[-500:]] == [payload for payload, _ in heard[-500:]]
         assert [int(payload) for payload, _ in heard] == list(range(900))
         assert len({sender for _, sender in heard}) == 900
+
+
+def crowd(sockets, gap_seconds):
+    """Each sends a byte, and the shore answers later. Returns who hears that, and the warnings."""
+    with contextlib.ExitStack() as stack:
+        shore, *ships = (
+            stack.enter_context(socket.socket(type=socket.SOCK_DGRAM)) for _ in range(1 + sockets)
+        )
+        shore.bind(("127.0.0.1", PORT + 2))
+        shore.settimeout(20)
+        process = stack.enter_context(
+            relay(EXAMPLE, *LIVE, "--live-from", "420000", stderr=subprocess.PIPE)
+        )
+        senders = []
+        for first in range(0, sockets, 100):
+            for ship in ships[first : first + 100]:
+                ship.sendto(b"x", ("127.0.0.1", PORT + 1))
+                time.sleep(gap_seconds)
+            senders += [shore.recvfrom(9)[1] for _ in ships[first : first + 100]]
+
+        for sender in senders:
+            shore.sendto(b"y", sender)
+        time.sleep(2)
+        answered = [number for number, ship in enumerate(ships) if list(waiting_at(ship))]
+        process.terminate()
+        return answered, [line for line in process.stderr if "warning" in line]
+
+
+def crowds_of_ship_sockets():
+    warning = "warning: over 500 ship addresses within a second; replies may be dropped\n"
+    assert crowd(500, 0) == (list(range(500)), [])
+    assert crowd(600, 0) == (list(range(100, 600)), [warning])
+    assert crowd(600, 0.005) == (list(range(100, 600)), [])
 
 
 def fast_voyage():
@@ -275,7 +308,7 @@ def replies_while_overloaded():
     rng = random.Random(1)
     with contextlib.ExitStack() as stack:
         shore, *ships = (
-            stack.enter_context(socket.socket(type=socket.SOCK_DGRAM)) for _ in range(101)
+            stack.enter_context(socket.socket(type=socket.SOCK_DGRAM)) for _ in range(781)
         )
         shore.bind(("127.0.0.1", PORT + 2))
         process = stack.enter_context(relay(fast_voyage(), *LIVE))
@@ -285,9 +318,9 @@ def replies_while_overloaded():
 
         heard, replies = [], [[] for _ in ships]
         for first in range(0, 300_000, 100):
-            for number in rng.choices(range(100), k=100):
+            for number in rng.choices(range(len(ships)), k=100):
                 ships[number].send(b"%d" % number)
-            heard = (heard + list(waiting_at(shore)))[-200:]
+            heard = (heard + list(waiting_at(shore)))[-1500:]
             for serial, (payload, sender) in enumerate(rng.choices(heard, k=100) if heard else []):
                 shore.sendto(b"%s %d" % (payload, first + serial), sender)
             for ship, got in zip(ships, replies):
@@ -322,6 +355,7 @@ live_datagrams()
 live_datagrams_with_jitter()
 live_datagrams_while_nobody_reads_the_journal()
 late_replies_to_forgotten_addresses()
+crowds_of_ship_sockets()
 more_ship_addresses_than_ports()
 replies_while_overloaded()
 last_lines_at_shutdown()
