@@ -105,3 +105,50 @@ test "jitter keeps packets in order and in sight, loses none, and adds no more t
     latest = at
   }
 }
+
+// Sends packets of one size at these times, and returns when they arrive.
+fn arrivals(forecast: Forecast, sender: Side, times: [Int], size: PayloadSize) -> List<Int> {
+  var link = Link()
+  times.map(sent => {
+    :arrives(at) = link.carry(forecast, sender, sent, size) else panic("the link lost a packet")
+    at
+  })
+}
+
+// Whether a socket with Linux's usual buffer drops none, if one is read from it every `read_us`.
+// The system charges each datagram for a power of two that holds it and its headers, and a bit
+// more.
+fn fit_in_socket(times: [Int], size: Int, read_us: Int) -> Bool {
+  var charge = 512
+  while charge < size + 400 { charge *= 2 }
+  room = 212_992 / (min(charge, max(size + 1000, 16_384)) + 320)
+
+  var all_read_us = 0
+  for at in times {
+    all_read_us = max(all_read_us, at * 1000) + read_us
+    if (all_read_us - at * 1000).ceil_div(read_us) > room { return false }
+  }
+
+  true
+}
+
+// The ship sends evenly, and the shore answers each as it comes. Both read only twice as fast as
+// the ship sends, or 2 MB or 2,000 packets a second if that's faster.
+test "jitter never bunches an even stream, or its echo, into more than a socket holds" (seed: u32) {
+  var rng = random.new(seed)
+  kbps = [704, 20_000, 200_000, 1_000_000][rng.below(4)]
+  jitter_ms = [1, 30, 300, 1000, 1 + rng.below(1000)][rng.below(5)]
+  size = [0, 32, 1200, 16_000, max_payload_size, rng.below(20_000)][rng.below(6)]
+
+  // Times are whole milliseconds, so a faster stream could fill a socket even without jitter.
+  least_gap_us = max(((size + 28) * 8000).ceil_div(kbps), max(size / 16, 100))
+  gap_us = least_gap_us * [1, 1, 2, 10][rng.below(4)]
+
+  forecast = Forecast(samples.fjord(samples.fixed_sky(["a,0,80,{kbps},40"])), jitter_ms)
+  start = rng.below(50_000)
+  sent = List.filled_by(min(8_000_000 / gap_us, 8000), i => start + i * gap_us / 1000)
+  there = arrivals(forecast, :ship, sent, size)
+  read_us = min(gap_us, max(size, 1000)) / 2
+  expect fit_in_socket(there, size, read_us)
+  expect fit_in_socket(arrivals(forecast, :shore, there, size), size, read_us)
+}
