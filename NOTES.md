@@ -37,6 +37,7 @@ The relay looks at the sky once a second. In these rules, a satellite is "hidden
 - Each direction has the satellite's whole rate. A packet counts as 28 bytes more than its payload, for its IP and UDP headers.
 - A packet gets the rate and the delay of the second in which it starts to be transmitted, and keeps them even if a faster satellite appears. One that would have to wait over 2 s to start is lost to congestion.
 - A packet's extra delay is drawn from its direction and the microsecond at which it starts to be transmitted. So it's the same in every call and every run, and there's no seed to set.
+- To spread out a bunch, the link supposes that a receiver reads 1 KB a millisecond, and is never more than 100 KB behind. A packet counts as 1 KB more than its whole thousands of bytes. Scripted calls are spread just as live ones are.
 - A packet that's lost on the way still takes its time on the transmitter.
 - `SEND` waits while the partner has 16 MB unread or in flight. If both callers wait like that, both are refused with `jammed`, even in a promised call. Live datagrams have no such limit.
 - `SEND` is refused with `server_full` if the relay is nearly out of memory. That depends on the other calls, so it can end a call early, but it changes no answer before that.

@@ -90,7 +90,9 @@ Each extra delay is as likely as any other, and the two directions vary separate
 
 - **A stutter can be repeated.** The same sizes at the same times get the same delays, in every call and every run. For other delays, start a millisecond later.
 - **Packets stay in order.** One waits for the packet ahead, so those that are sent less than `N` ms apart lean toward the longer delays, and may arrive together. None is more than `N` ms later than it would be without jitter.
+- **Heavy traffic is spread out.** Once about 32 KB has bunched up, packets arrive at least three quarters as far apart as without jitter, or a millisecond apart for each KB if that's less. So jitter doesn't overflow your software's socket, and a heavy stream wobbles less than voice does.
 - **Jitter loses no packet,** so a promised call still gets through. One that it would carry into an outage, or past the voyage's end, arrives in the last millisecond before that.
+- **Live, the last second before an outage or the voyage's end can still lose datagrams.** Up to `N` ms of traffic arrives in that last millisecond, and can't be spread out. What doesn't fit in the receiver's socket is lost, though its line says `SENT`. Linux's usual buffer holds about 90 datagrams of 1,200 bytes, or 12 of 16,000. So end a heavy call a second early, or give your software a larger buffer.
 - **`WINDOWS` and `DAILY` don't count it.** They go by the satellite's own delay, which also leaves out the time to transmit a packet. That's up to 20 ms in the five-minute call, so if it can bear 150 ms in all, with 30 ms of jitter, ask for 100.
 
 ## A voyage
@@ -150,13 +152,13 @@ The usual time is the one that fits on the most dates. Ties go to the one whose 
 ## What's proved, and what's tested
 The relay looks at the sky once for each second of the voyage, and takes that to hold for the whole second. So "in sight" below means at the start of that second, and a packet can cross for up to a second after the last satellite has really gone. The proofs take as given where the ship and the satellites are then, and which of them the land hides or grazes. They don't rule out a crash.
 
-Where a proof says that a packet isn't lost, it means that the link gives it an arrival time. A scripted call can still be `jammed`, and a live datagram can still be dropped by a full socket buffer, with no warning. Jitter makes both likelier on a fast link, since it keeps more in flight and hands packets over in bursts.
+Where a proof says that a packet isn't lost, it means that the link gives it an arrival time. A scripted call can still be `jammed`, and a live datagram can still be dropped by a full socket buffer, with no warning. Jitter makes the first likelier on a fast link, since it keeps more in flight, and the second in the last second of sight.
 
 These are proved of the link:
 
 - A packet is only given an arrival time if some satellite is in sight at every moment from its sending to its arrival. Arrivals are later than the sending, and in order.
 - Each second has the rate and the delay of the best satellite in sight, with a quarter of its rate if it grazes the land or is within 2° of the ship.
-- A packet takes just the time that the rate, the delay, its extra delay and the packets ahead of it call for. The extra delay is 0 to `N` ms, and is only cut short where sight ends. A packet is only lost if sight is lost before it could arrive with no extra delay, or if it would wait over 2 s for its turn.
+- A packet takes just the time that the rate, the delay, its extra delay and the packets ahead of it call for. The extra delay is 0 to `N` ms. It's only raised above its draw to spread out a bunch, never for a packet that's `N` ms or more behind the one ahead, and it's only cut short where sight ends. A packet is only lost if sight is lost before it could arrive with no extra delay, or if it would wait over 2 s for its turn.
 - Given the same traffic, the link loses the same packets with jitter as without, and its transmitter is just as busy. Jitter makes each of the rest 0 to `N` ms later.
 - A link is idle at first, and again within ten minutes of its latest packet. An idle link with ten minutes of sight ahead never loses a packet.
 
@@ -189,6 +191,7 @@ These are only tested:
 
 - Reading the files, and the geometry that places the ship and the satellites and follows a sight line over the land. Sight lines are compared with a separate, slow calculation, over square and oblong cells, near and far. Those from a cell's edge are compared with those from just inside it. Which satellites are up is compared with a plain search of the table.
 - That the extra delays are equally likely, and unrelated from one packet to the next and between the directions. That `--jitter-ms` is read, that a live datagram gets its own direction's jitter, and that jitter changes no outage, window or daily time.
+- That jitter overflows no socket. Drawn even streams and their echoes are played into a model of Linux's usual buffer. slow/live_jitter.py tries real sockets and times the hand-overs, and is run by hand on an idle machine.
 - The warning about the grid. It's compared with a count in whole numbers, on drawn routes and grids.
 - Reading commands, and the wording of the answers. That includes the numbers and totals in `OUTAGES`, which are compared with `LOOK`, and whether a loss is called `outage` or `voyage_over`.
 - The numbers, dates, times of day and totals that `WINDOWS` and `DAILY` print. On drawn voyages, the windows are compared with `LOOK`, and the whole answer to `DAILY` with a slow model. That neither moves a clock is tested too, and so is that each answers within two seconds on a voyage of 100 days.
@@ -202,4 +205,4 @@ These are only tested:
 That a connection begins and finishes each command in turn is checked on every command, as the relay runs.
 
 ## The source
-In src/, route, grid, ship and sky read the four files. terrain and view work out what the antenna sees, forecast and outages do that for the whole voyage, and link decides each packet's fate. jitter draws its extra delay, and lateness proves that this only delays it. windows finds where a call fits, daily chooses its time by the rules in daily_rules, and promise proves that it gets through. call has the rules of a call, inbox holds a caller's packets, and history says what each caller should be told, for the proofs. exchange shares calls between connections, protocol and talk speak TCP, and outbox writes their answers. live carries UDP, with a lane for each direction, datagram reads a socket, senders keeps one toward the shore for each ship address, and journal prints what became of each datagram.
+In src/, route, grid, ship and sky read the four files. terrain and view work out what the antenna sees, forecast and outages do that for the whole voyage, and link decides each packet's fate. jitter draws its extra delay and spreads out bunches, and lateness proves that this only delays it. windows finds where a call fits, daily chooses its time by the rules in daily_rules, and promise proves that it gets through. call has the rules of a call, inbox holds a caller's packets, and history says what each caller should be told, for the proofs. exchange shares calls between connections, protocol and talk speak TCP, and outbox writes their answers. live carries UDP, with a lane for each direction, datagram reads a socket, senders keeps one toward the shore for each ship address, and journal prints what became of each datagram.

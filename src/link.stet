@@ -2,7 +2,7 @@
 // and on the times and sizes of the packets sent so far. Nothing here reads a clock.
 import ./call { Side }
 import ./forecast { Forecast, has_sight }
-import ./jitter { JitterMs }
+import ./jitter { Bunch, JitterMs }
 import ./route { Ms }
 import ./sky { Service }
 
@@ -15,7 +15,11 @@ pub type Loss = outage | congestion | voyage_over
 pub type Fate = arrives(at: Ms) | lost(Loss)
 
 // The transmitter's time is in microseconds, since a fast link sends many packets a millisecond.
-pub type Link { pub readonly busy_until_us: Size = 0, pub readonly last_arrival: Ms = 0 }
+pub type Link {
+  pub readonly busy_until_us: Size = 0,
+  pub readonly last_arrival: Ms = 0,
+  pub readonly bunch: Bunch = jitter.no_bunch,
+}
 
 // The millisecond from which nothing is being transmitted, and nothing is on its way.
 pub spec fn Link.idle_from(self) -> Int { max(@busy_until_us.ceil_div(1000), @last_arrival) }
@@ -36,11 +40,22 @@ spec fn is_time_to_send(us: Int, size: Int, service: Service) -> Bool {
   (us - 1) * service.kbps < (size + 28) * 8000 <= us * service.kbps
 }
 
-// Whether it arrives at `due`, or else as late as sight lasts, but not before `earliest`. It's only
-// lost if sight doesn't last until then.
-spec fn is_on_time(fate: Fate, forecast: Forecast, sent: Int, earliest: Int, due: Int) -> Bool {
+// Whether the link's next packet arrives when it's due, or else as late as sight lasts, but no
+// earlier than with no extra delay. It's only lost if sight doesn't last until then.
+spec fn Link.is_on_time(
+  self,
+  fate: Fate,
+  forecast: Forecast,
+  sent: Int,
+  steady: Int,
+  drawn: JitterMs,
+) -> Bool {
+  earliest = max(steady, @last_arrival)
   :arrives(at) = fate else return not is_in_sight_throughout(forecast, sent, earliest)
-  earliest <= at <= due and (at == due or not has_sight(forecast.voyage, (at + 1) / 1000))
+  if not earliest <= at { return false }
+
+  due = max(steady + @bunch.spread(forecast.jitter_ms, drawn, steady, @last_arrival), @last_arrival)
+  at <= due and (at == due or not has_sight(forecast.voyage, (at + 1) / 1000))
 }
 
 // Returns what first breaks the link between two times, including both.
@@ -107,16 +122,16 @@ pub fn Link.carry(
 
   // It takes just as long as its bits need, whatever the jitter. Then it arrives after the
   // satellite's delay and its own extra one, or with the packet ahead if that's later.
-  spec extra = jitter.extra_ms(forecast.jitter_ms, sender, turn_us)
+  spec drawn = jitter.extra_ms(forecast.jitter_ms, sender, turn_us)
   claim if is_transmitted {
     forecast.services[turn_us / 1_000_000] is some(service)
       and is_time_to_send(@busy_until_us - turn_us, size, service)
-      and is_on_time(
+      and (old self).is_on_time(
         result,
         forecast,
         sent,
-        max(@busy_until_us.ceil_div(1000) + service.delay_ms, old @last_arrival),
-        max(@busy_until_us.ceil_div(1000) + service.delay_ms + extra, old @last_arrival),
+        @busy_until_us.ceil_div(1000) + service.delay_ms,
+        drawn,
       )
   }
 
@@ -133,9 +148,12 @@ pub fn Link.carry(
   steady = @busy_until_us.ceil_div(1000) + service.delay_ms
   if first_break(forecast, sent, max(steady, @last_arrival)) is some(loss) { return :lost(loss) }
 
-  extra_ms = jitter.extra_ms(forecast.jitter_ms, sender, start_us)
-  @last_arrival = max(delay_within_sight(forecast, steady, extra_ms), @last_arrival)
-  :arrives(@last_arrival)
+  drawn_ms = jitter.extra_ms(forecast.jitter_ms, sender, start_us)
+  extra_ms = @bunch.spread(forecast.jitter_ms, drawn_ms, steady, @last_arrival)
+  arrival = max(delay_within_sight(forecast, steady, extra_ms), @last_arrival)
+  @bunch = @bunch.after(steady, arrival - @last_arrival, size)
+  @last_arrival = arrival
+  :arrives(arrival)
 }
 
 // This is `carry` in a form that a claim can call. To a proof, it's none if `carry` doesn't return.

@@ -152,3 +152,17 @@ test "jitter never bunches an even stream, or its echo, into more than a socket 
   expect fit_in_socket(there, size, read_us)
   expect fit_in_socket(arrivals(forecast, :shore, there, size), size, read_us)
 }
+
+test "voice keeps the delays that are drawn for it, and a heavy stream still wobbles" {
+  jitter_ms = each(30, 300, 1000)
+  forecast = Forecast(samples.fjord(samples.fixed_sky(["a,0,80,20000,40"])), jitter_ms)
+  sent = List.filled_by(4000, i => 20 * i)
+  var ahead = 0
+  for i, at in arrivals(forecast, :ship, sent, 612) {
+    expect at == max(sent[i] + 41 + jitter.extra_ms(jitter_ms, :ship, sent[i] * 1000), ahead)
+    ahead = at
+  }
+
+  heavy = arrivals(forecast, :ship, sent, 40_000)
+  expect Set.of(List.filled_by(sent.size, i => heavy[i] - sent[i])).size >= 25
+}
