@@ -189,8 +189,9 @@ Of the live relay:
 
 These are only tested:
 
-- Reading the files, and the geometry that places the ship and the satellites and follows a sight line over the land. Sight lines are compared with a separate, slow calculation, over square and oblong cells, near and far. Those from a cell's edge are compared with those from just inside it. Which satellites are up is compared with a plain search of the table.
+- Reading the files, and the geometry that places the ship and the satellites and follows a sight line over the land. Sight lines are compared with a separate, slow calculation, over square and oblong cells, near and far. Those from a cell's edge are compared with those from just inside it, and skipping low land is compared with visiting every cell. Which satellites are up is compared with a plain search of the table.
 - That the extra delays are equally likely, and unrelated from one packet to the next and between the directions. That `--jitter-ms` is read, that a live datagram gets its own direction's jitter, and that jitter changes no outage, window or daily time.
+- That land far from the sight lines doesn't make the relay much slower to listen. slow/low_satellites.py times a fortnight, and is run by hand on an idle machine.
 - That jitter overflows no socket. Drawn even streams and their echoes are played into a model of Linux's usual buffer. slow/live_jitter.py tries real sockets and times the hand-overs, and is run by hand on an idle machine.
 - The warning about the grid. It's compared with a count in whole numbers, on drawn routes and grids.
 - Reading commands, and the wording of the answers. That includes the numbers and totals in `OUTAGES`, which are compared with `LOOK`, and whether a loss is called `outage` or `voyage_over`.
@@ -205,4 +206,4 @@ These are only tested:
 That a connection begins and finishes each command in turn is checked on every command, as the relay runs.
 
 ## The source
-In src/, route, grid, ship and sky read the four files. terrain and view work out what the antenna sees, forecast and outages do that for the whole voyage, and link decides each packet's fate. jitter draws its extra delay and spreads out bunches, and lateness proves that this only delays it. windows finds where a call fits, daily chooses its time by the rules in daily_rules, and promise proves that it gets through. call has the rules of a call, inbox holds a caller's packets, and history says what each caller should be told, for the proofs. exchange shares calls between connections, protocol and talk speak TCP, and outbox writes their answers. live carries UDP, with a lane for each direction, datagram reads a socket, senders keeps one toward the shore for each ship address, and journal prints what became of each datagram.
+In src/, route, grid, ship and sky read the four files. peaks bounds the land's height in any part of the grid. terrain and view work out what the antenna sees, forecast and outages do that for the whole voyage, and link decides each packet's fate. jitter draws its extra delay and spreads out bunches, and lateness proves that this only delays it. windows finds where a call fits, daily chooses its time by the rules in daily_rules, and promise proves that it gets through. call has the rules of a call, inbox holds a caller's packets, and history says what each caller should be told, for the proofs. exchange shares calls between connections, protocol and talk speak TCP, and outbox writes their answers. live carries UDP, with a lane for each direction, datagram reads a socket, senders keeps one toward the shore for each ship address, and journal prints what became of each datagram.

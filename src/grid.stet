@@ -1,12 +1,16 @@
 // Terrain heights, read from an Esri ASCII grid whose coordinates are degrees.
 import ./input { Invalid }
-import ./sphere { Point }
+import ./peaks { Peaks }
+import ./sphere { Point, Region }
 
 const max_height_m = 9000.0  // Nothing on the Earth is higher, so such a grid isn't in metres.
 const byte_order_mark = "\u{feff}"
 
 // In degrees, and about 0.1 mm. Rounding moves a ship that's on a cell's edge by less than this.
 const edge_width = 1e-9
+
+// Longitudes repeat, so a stretch of them may meet the grid a whole turn to either side.
+pub const turns = [0.0, -360.0, 360.0]
 
 const header_keys: List<Text> = [
   "ncols", "nrows", "xllcorner", "yllcorner", "xllcenter", "yllcenter", "cellsize", "dx", "dy",
@@ -21,11 +25,11 @@ pub type Grid {
   pub readonly columns: Size,
   pub readonly rows: Size,
   pub readonly peak_m: F64,
-  heights: List<F32>,  // as in the file, which begins with the northern row
+  heights: Peaks,  // as in the file, which begins with the northern row
 }
 
 pub fn Grid.height_m(self, column: Int, row: Int) -> F64 {
-  F64(@heights[(@rows - 1 - row) * @columns + column])
+  @heights.height_m(column, @rows - 1 - row)
 }
 
 pub fn Grid.middle_of(self, column: Int, row: Int) -> Point {
@@ -51,7 +55,13 @@ pub fn Grid.columns_in(self, degrees: F64) -> F64 { in_cells(degrees, @cell_widt
 
 // Returns degrees east of the western edge. Longitudes repeat, so that may be a whole turn away.
 pub fn Grid.degrees_to(self, longitude: F64) -> F64 {
-  (longitude - @south_west.longitude + edge_width).floor_mod(360.0) - edge_width
+  sphere.within_turn(longitude - @south_west.longitude + edge_width) - edge_width
+}
+
+// Whether any of the grid lies between two places, which are so many degrees east of its corner.
+pub fn Grid.meets(self, one: F64, other: F64) -> Bool {
+  east_edge = F64(@columns) * @cell_width + edge_width
+  (one >= -edge_width or other >= -edge_width) and (one <= east_edge or other <= east_edge)
 }
 
 // An edge belongs to the cell east or north of it, and the grid's own to the cell that's there.
@@ -62,6 +72,25 @@ pub fn Grid.cell_under(self, point: Point) -> (Int, Int)? {
   (across, up) = (@columns_in(@degrees_to(point.longitude)), @rows_to(point.latitude))
   if not (across <= F64(@columns) and 0.0 <= up <= F64(@rows)) { return none }
   (cell_at(across, @columns), cell_at(up, @rows))
+}
+
+// No land in the region is higher than this.
+pub fn Grid.bound_m(self, region: Region) -> F64 {
+  Region { south, north, west, width } = region
+  (bottom, top) = (@rows_to(south), @rows_to(north))
+  if top < 0.0 or bottom > F64(@rows) { return 0.0 }
+
+  rows = (@rows - 1 - cell_at(top, @rows), @rows - 1 - cell_at(bottom, @rows))
+  east = @degrees_to(west)
+  var highest_m = 0.0
+  for turn in turns {
+    if not @meets(east + turn, east + turn + width) { continue }
+    (left, right) = (@columns_in(east + turn), @columns_in(east + turn + width))
+    columns = (cell_at(left, @columns), cell_at(right, @columns))
+    highest_m = highest_m.max_ignoring_nan(@heights.bound_m(columns, rows))
+  }
+
+  highest_m
 }
 
 type Header { values: Map<Text, F64> = Map() }
@@ -154,7 +183,16 @@ pub fn parse(text: Str) -> Grid fails Invalid {
     }
   }
 
-  grid = Grid { south_west, cell_width, cell_height, columns, rows, peak_m, heights }
+  grid = Grid {
+    south_west,
+    cell_width,
+    cell_height,
+    columns,
+    rows,
+    peak_m,
+    heights: Peaks(columns, rows, heights),
+  }
+
   if not grid.fits_on_earth() {
     fail Invalid { reason: "the corner and the cell size have to be in degrees" }
   }

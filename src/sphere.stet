@@ -12,8 +12,13 @@ pub type Azimuth = F64 where 0.0 <= it <= 360.0
 // In degrees. In the sky, the latitude is an elevation and the longitude is an azimuth.
 pub data Point { latitude: F64, longitude: F64 }
 
+// Returns the same angle, from 0 to 360 degrees. It usually is already, and `floor_mod` is slow.
+pub fn within_turn(degrees: F64) -> F64 {
+  if 0.0 <= degrees < 360.0 { degrees } else { degrees.floor_mod(360.0) }
+}
+
 // Returns the same angle, from -180 to 180 degrees.
-pub fn within_half_turn(degrees: F64) -> F64 { (degrees + 180.0).floor_mod(360.0) - 180.0 }
+pub fn within_half_turn(degrees: F64) -> F64 { within_turn(degrees + 180.0) - 180.0 }
 
 type Vector { x: F64, y: F64, z: F64 }
 
@@ -63,6 +68,31 @@ pub fn Track.course_at(self, distance: F64) -> F64 {
   forward = mix(@start, -distance.sin(), @forward, distance.cos())
   frame = @point_at(distance).frame()
   forward.dot(frame.east).atan2(forward.dot(frame.north)).to_degrees()
+}
+
+// In degrees. It lies between two latitudes, and runs eastward from a longitude.
+pub data Region { south: F64, north: F64, west: F64, width: F64 }
+
+// Returns a region that holds the shortest way between two points, which are `length` radians
+// apart.
+pub fn region_between(from: Point, to: Point, length: F64) -> Region {
+  south = from.latitude.min_ignoring_nan(to.latitude)
+  north = from.latitude.max_ignoring_nan(to.latitude)
+
+  // The way bulges toward the pole. It bends no more sharply than a circle around the pole would,
+  // and it can't stray by more than half its length.
+  degrees = length.to_degrees()
+  to_pole = 90.0 - north.max_ignoring_nan(-south) - degrees / 2.0
+  bulge = degrees * degrees / (8.0 * to_pole.max_ignoring_nan(degrees / 4.0))
+
+  // Its longitude only goes one way, but right over the pole that could be either.
+  change = within_half_turn(to.longitude - from.longitude)
+  Region {
+    south: south - bulge,
+    north: north + bulge,
+    west: if change < 0.0 { to.longitude } else { from.longitude },
+    width: if change.abs() < 179.0 { change.abs() } else { 360.0 },
+  }
 }
 
 pub data Arc { track: Track, length: F64 }

@@ -1,8 +1,9 @@
 // Follows a sight line over the terrain. Each cell is a block with a flat top, and the line visits
-// every cell that it passes over, so even a ridge that's one cell thick can't be missed.
+// every cell that it passes over, so even a ridge that's one cell thick can't be missed. It only
+// skips a stretch where all the land nearby is too low to matter.
 import ./angles { Direction }
 import ./grid { Grid }
-import ./sphere { Point, earth_radius_m }
+import ./sphere { Point, Track, earth_radius_m }
 
 // A great circle curves across the grid, so it's followed in straight strides. At 80° north, a
 // stride of this length strays from it by 3 cm.
@@ -22,6 +23,13 @@ fn Ray.new(start_m: F64, elevation: Int) -> Ray {
 // The Earth curves away under the ray, which adds to its height above the sea.
 fn Ray.height_m(self, distance_m: F64) -> F64 {
   @start_m + distance_m * (@slope + distance_m * (0.5 / earth_radius_m))
+}
+
+// Returns the distance beyond which the ray is above this height, or 0 if it starts above it.
+fn Ray.reach_m(self, height_m: F64) -> F64 {
+  rise_m = height_m - @start_m
+  if rise_m <= 0.0 { return 0.0 }
+  2.0 * rise_m / (@slope + (@slope * @slope + 2.0 * rise_m / earth_radius_m).sqrt())
 }
 
 // A stride as seen along the grid's columns or its rows, measured in cells. It's at `start` when
@@ -58,8 +66,20 @@ fn Axis.next_cell(self, cell: Int) -> Int {
 // `line` is the sight line, and land that rises above `lower` is grazed.
 type Beam { line: Ray, lower: Ray }
 
+fn Beam.new(eye_height_m: F64, elevation: Int) -> Beam {
+  Beam {
+    line: Ray(eye_height_m, elevation),
+    lower: Ray(eye_height_m, max(elevation - angles.grazing_margin, 0)),
+  }
+}
+
+// Returns the ray that land has to rise above to matter. A line that has grazed can only be hidden.
+fn Beam.ray_after(self, cover: Cover) -> Ray {
+  if cover is :clear { @lower } else { @line }
+}
+
 // Both rays only rise, so each is lowest over a cell where it enters it.
-fn cover_of_stride(land: Grid, beam: Beam, start_m: F64, across: Axis, up: Axis) -> Cover {
+fn cover_of_cells(land: Grid, beam: Beam, start_m: F64, across: Axis, up: Axis) -> Cover {
   ((across_in, across_out), (up_in, up_out)) = (across.overlap(), up.overlap())
   var progress = across_in.max_ignoring_nan(up_in).max_ignoring_nan(0.0)
   end = across_out.min_ignoring_nan(up_out).min_ignoring_nan(1.0)
@@ -82,6 +102,53 @@ fn cover_of_stride(land: Grid, beam: Beam, start_m: F64, across: Axis, up: Axis)
   cover
 }
 
+// Where the line is after so many strides.
+type Stop { strides: Int, point: Point }
+
+fn Stop.new(track: Track, strides: Int) -> Stop {
+  Stop { strides, point: track.point_at(F64(strides) * stride_m / earth_radius_m) }
+}
+
+fn Stop.distance_m(self) -> F64 { F64(@strides) * stride_m }
+
+fn cover_of_stride(land: Grid, beam: Beam, from: Stop, to: Stop) -> Cover {
+  up = Axis(land.rows_to(from.point.latitude), land.rows_to(to.point.latitude), land.rows)
+  east = land.degrees_to(from.point.longitude)
+  change = sphere.within_half_turn(to.point.longitude - from.point.longitude)
+  var cover = Cover.clear
+  for turn in grid.turns {
+    (start, end) = (east + turn, east + turn + change)
+    if not land.meets(start, end) { continue }
+    across = Axis(land.columns_in(start), land.columns_in(end), land.columns)
+
+    // Where a grid goes right round the Earth, its eastern edge belongs to its first column.
+    if turn > 0.0 and across.start == F64(land.columns) and across.change == 0.0 { continue }
+    match cover_of_cells(land, beam, from.distance_m(), across, up) {
+      :hidden(by) => return :hidden(by)
+      :grazing => cover = :grazing
+      :clear => {}
+    }
+  }
+
+  cover
+}
+
+// Follows the line on from a stop that it has reached with `before`, which isn't hidden.
+fn follow(land: Grid, beam: Beam, track: Track, before: Cover, from: Stop, to: Stop) -> Cover {
+  if to.strides - from.strides == 1 {
+    cover = cover_of_stride(land, beam, from, to)
+    return if cover is :clear { before } else { cover }
+  }
+
+  length = (to.distance_m() - from.distance_m()) / earth_radius_m
+  highest_m = land.bound_m(sphere.region_between(from.point, to.point, length))
+  if highest_m <= beam.ray_after(before).height_m(from.distance_m()) { return before }
+
+  middle = Stop(track, (from.strides + to.strides) / 2)
+  halfway = follow(land, beam, track, before, from, middle)
+  if halfway is :hidden(_) { halfway } else { follow(land, beam, track, halfway, middle, to) }
+}
+
 pub fn cover_from(land: Grid, eye: Point, eye_height_m: F64, direction: Direction) -> Cover {
   require direction.elevation >= 0
 
@@ -89,35 +156,19 @@ pub fn cover_from(land: Grid, eye: Point, eye_height_m: F64, direction: Directio
     return :hidden(land.middle_of(column, row))
   }
 
-  beam = Beam {
-    line: Ray(eye_height_m, direction.elevation),
-    lower: Ray(eye_height_m, max(direction.elevation - angles.grazing_margin, 0)),
-  }
-
+  beam = Beam(eye_height_m, direction.elevation)
   track = eye.track_toward(angles.to_degrees(direction.azimuth))
-  var cover = Cover.clear, from = eye, start_m = 0.0
-  while beam.lower.height_m(start_m) < land.peak_m {
-    to = track.point_at((start_m + stride_m) / earth_radius_m)
-    up = Axis(land.rows_to(from.latitude), land.rows_to(to.latitude), land.rows)
+  var cover = Cover.clear, from = Stop { strides: 0, point: eye }
+  while cover is not :hidden(_) {
+    reach = (beam.ray_after(cover).reach_m(land.peak_m) / stride_m).ceil().to_int()
+      else panic("no land is over 9 km high")
+    if from.strides >= reach { break }
 
-    // Longitudes repeat, so the stride may meet the grid a whole turn to either side.
-    east = land.degrees_to(from.longitude)
-    change = sphere.within_half_turn(to.longitude - from.longitude)
-    for turn in [0.0, -360.0, 360.0] {
-      across =
-        Axis(land.columns_in(east + turn), land.columns_in(east + turn + change), land.columns)
-
-      // Where a grid goes right round the Earth, its eastern edge belongs to its first column.
-      if turn > 0.0 and across.start == F64(land.columns) and across.change == 0.0 { continue }
-      match cover_of_stride(land, beam, start_m, across, up) {
-        :hidden(by) => return :hidden(by)
-        :grazing => cover = :grazing
-        :clear => {}
-      }
-    }
-
+    // Land that's near is the likeliest to hide the line, so the stretches begin short.
+    growth = if from.strides < 16 { 2 } else { 16 }
+    to = Stop(track, min(max(growth * from.strides, 1), reach))
+    cover = follow(land, beam, track, cover, from, to)
     from = to
-    start_m += stride_m
   }
 
   cover

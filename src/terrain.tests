@@ -251,3 +251,61 @@ test "sight lines agree with that skyline over oblong cells" {
 test "sight lines agree with that skyline over distant mountains" {
   compare_with_skyline(each(0..2), south: each(-77.0, 80.0), cell: 0.01, stretch: 5.0, top_m: 1500)
 }
+
+// Visits every stride, as far as any land on the Earth could matter.
+fn cover_without_skipping(land: Grid, eye: Point, direction: Direction) -> Cover {
+  beam = Beam(20.0, direction.elevation)
+  track = eye.track_toward(angles.to_degrees(direction.azimuth))
+  var cover = Cover.clear, from = Stop { strides: 0, point: eye }
+  for strides in 1..=800 {
+    to = Stop(track, strides)
+    match cover_of_stride(land, beam, from, to) {
+      :hidden(by) => return :hidden(by)
+      :grazing => cover = :grazing
+      :clear => {}
+    }
+
+    from = to
+  }
+
+  cover
+}
+
+// A few peaks stand in open sea. Half of the lines run nearly along a parallel, where they bend
+// most.
+test "skipping low land changes no answer, near a pole or the date line or anywhere else" (
+  seed: u32,
+) {
+  var rng = random.new(seed)
+  (south, west, cell, stretch) = [
+    (77.0, 14.0, 0.01, 5.0),
+    (-78.0, 178.0, 0.002, 40.0),
+    (84.0, -3.0, 0.001, 200.0),
+    (-0.3, -0.3, 0.01, 1.0),
+    (89.4, -180.0, 0.01, 600.0),
+    (-90.0, 0.0, 0.01, 600.0),
+  ][rng.below(6)]
+  (columns, rows) = ([60, 1 + rng.below(60)][rng.below(2)], [60, 1 + rng.below(60)][rng.below(2)])
+  (rarity, top_m) = ([10, 100, 500][rng.below(3)], [15, 300, 9000][rng.below(3)])
+  heights = List.filled_by(columns * rows, _ => Int(rng.below(rarity) == 0) * rng.below(top_m))
+  land = grid_of(south, west, cell, columns, heights, stretch)
+  for _ in 0..40 {
+    eye = Point {
+      latitude: south + cell * F64(rng.below(4 * rows + 1)) / 4.0,
+      longitude: west + cell * stretch * F64(rng.below(4 * columns + 1) - 4) / 4.0,
+    }
+
+    off_axis = [0, rng.below(600) - 300, rng.below(9000)][rng.below(3)]
+    direction = Direction {
+      azimuth: (9000 * rng.below(4) + off_axis).floor_mod(angles.full_turn),
+      elevation: rng.below([200, 1000][rng.below(2)]),
+    }
+
+    cover = cover_from(land, eye, 20.0, direction)
+    if land.cell_under(eye) is some((column, row)) and land.height_m(column, row) > 20.0 {
+      expect cover is :hidden(_)
+    } else {
+      expect cover == cover_without_skipping(land, eye, direction)
+    }
+  }
+}
