@@ -119,6 +119,18 @@ fn all_clearing(seen: View, vessel: Ship) -> List<Bearing> {
   clearing(every_heading, seen, vessel)
 }
 
+fn are_alike(seen: View, earlier: View) -> Bool {
+  claim every vessel: Ship {
+    every heading: Bearing {
+      if result {
+        seen.is_open(vessel, heading) == earlier.is_open(vessel, heading)
+      }
+    }
+  }
+
+  seen.sights == earlier.sights
+}
+
 fn outage_from(forecast: Forecast, from: Second) -> Outage {
   require from < forecast.services.size and forecast.services[from] is none
   claim result.from == from and from < result.until <= forecast.services.size
@@ -132,23 +144,31 @@ fn outage_from(forecast: Forecast, from: Second) -> Outage {
   planned = forecast.voyage
   first = view.at(planned, from)
   cause = cause_of(first, planned.ship)
-  var headings = all_clearing(first, planned.ship), until = from + 1
+  var headings = all_clearing(first, planned.ship), until = from + 1, latest = first
   while until < forecast.services.size and forecast.services[until] is none {
     invariant every heading: Bearing {
       headings.has(heading) == (heading % degree == 0 and clears(planned, heading, from, until))
     }
 
+    invariant identical(latest, view.at(planned, until - 1))
+    invariant every second in from..until {
+      headings.size > 0 or not can_be_cleared(view.at(planned, second), planned.ship)
+    }
+
     seen = view.at(planned, until)
     if cause_of(seen, planned.ship) != cause { break }
 
-    if headings.is_empty() {
+    // Trying every heading is slow, and satellites that stand still give the same answer.
+    has_changed = not are_alike(seen, latest)
+    if has_changed and headings.is_empty() {
       if not all_clearing(seen, planned.ship).is_empty() { break }
-    } else {
+    } else if has_changed {
       still_clearing = clearing(headings, seen, planned.ship)
       if still_clearing.is_empty() { break }
       headings = still_clearing
     }
 
+    latest = seen
     until += 1
   }
 
