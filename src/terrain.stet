@@ -145,6 +145,8 @@ fn follow(land: Grid, beam: Beam, track: Track, before: Cover, from: Stop, to: S
   if highest_m <= beam.ray_after(before).height_m(from.distance_m()) { return before }
 
   middle = Stop(track, (from.strides + to.strides) / 2)
+
+  // allow(may-not-terminate): each call has half of the strides, and a single one returns above.
   halfway = follow(land, beam, track, before, from, middle)
   if halfway is :hidden(_) { halfway } else { follow(land, beam, track, halfway, middle, to) }
 }
