@@ -1028,3 +1028,27 @@ test "a ship on a corner is in the north-eastern cell" {
     expect_land_to_hide_all_or_nothing(azimuth == 270)
   })
 }
+
+fn expect_sight(is_grazing: Bool) {
+  (sight, kbps) = if is_grazing { ("grazing", 176) } else { ("clear", 704) }
+  expect send("planner", "LOOK 0\n").ends_with(" sight={sight}\nLINK up kbps={kbps} delay_ms=40\n")
+  expect send("planner", "WINDOWS 300000 256 150\n")
+    .ends_with("END windows={Int(not is_grazing)}\n")
+}
+
+// It's about 900 m to the east. At 1.8°, only its far part is within 2°.
+test "an island that's lower than the antenna slows the link, and open sea doesn't" {
+  (elevation, height) = (each("0.1", "1", "1.8", "1.9"), each(20, 0))
+  island = "ncols 3\nnrows 1\nxllcorner 14.98\nyllcorner 77.99\ndx 0.03\ndy 0.02\n0 0 {height}"
+  with_small_voyage(satellite: "90,{elevation},704", terrain: island, () => {
+    expect_sight(is_grazing: height > 0 and elevation != "1.9")
+  })
+}
+
+test "land that's 23 km away slows the link only if it shows above the horizon" {
+  height = each(5, 1)
+  coast = "ncols 3\nnrows 1\nxllcorner 14\nyllcorner 77\ndx 1\ndy 2\n0 0 {height}"
+  with_small_voyage(satellite: "90,1,704", terrain: coast, () => {
+    expect_sight(is_grazing: height == 5)
+  })
+}
