@@ -169,8 +169,10 @@ fn cell_along(land: Grid, eye: Point, azimuth: F64, metres: F64) -> (Int, Int) {
   (column.floor().to_int_clamped(), row.floor().to_int_clamped())
 }
 
-// Returns the skyline's elevation in degrees, by sampling the land at every metre.
+// Returns the skyline's elevation in degrees, by sampling the land at every metre. It leaves out
+// the sea, and land that's behind the sea's horizon.
 fn sampled_skyline(land: Grid, eye: Point, azimuth: F64, reach_m: F64) -> F64 {
+  dip = (radius / (radius + 20.0)).acos()
   var skyline = -90.0, metres = 0.0, step = 1.0, previous = cell_along(land, eye, azimuth, 0.0)
   while metres < reach_m {
     (column, row) = cell_along(land, eye, azimuth, metres + step)
@@ -188,7 +190,8 @@ fn sampled_skyline(land: Grid, eye: Point, azimuth: F64, reach_m: F64) -> F64 {
 
     (top, angle) = (radius + land.height_m(column, row), metres / radius)
     elevation = (top * angle.cos() - (radius + 20.0)).atan2(top * angle.sin()).to_degrees()
-    skyline = skyline.max_ignoring_nan(elevation)
+    is_in_sight = angle <= dip or elevation > -dip.to_degrees()
+    if top > radius and is_in_sight { skyline = skyline.max_ignoring_nan(elevation) }
   }
 
   skyline
@@ -250,6 +253,37 @@ test "sight lines agree with that skyline over oblong cells" {
 
 test "sight lines agree with that skyline over distant mountains" {
   compare_with_skyline(each(0..2), south: each(-77.0, 80.0), cell: 0.01, stretch: 5.0, top_m: 1500)
+}
+
+// The antenna is 20 m up, so the horizon is 16 km away. There are islets nearby, low coasts on
+// either side of the horizon, or hills that sink behind it.
+test "a low line is grazed just if it's within 2° of the land that can be seen" {
+  var rng = random.new(each(0..4)), grazed = 0
+  (cell, rarity, top_m) = each((0.002, 6, 15), (0.03, 12, 15), (0.06, 20, 120))
+  south = each(-77.0, 80.0)
+  heights = List.filled_by(144, _ => if rng.below(rarity) == 0 { 1 + rng.below(top_m) } else { 0 })
+  land = grid_of(south, 15.0, cell, 12, heights, stretch: 5.0)
+  for _ in 0..25 {
+    eye = Point {
+      latitude: south + cell * 12.0 * rng.float(),
+      longitude: 15.0 + cell * 60.0 * rng.float(),
+    }
+
+    azimuth = F64(rng.below(360))
+    skyline = sampled_skyline(land, eye, azimuth, 20.0 * cell * 112_000.0)
+    if skyline > 1.0 { continue }  // The tests above have those.
+
+    above = (skyline + 2.03).max_ignoring_nan(0.0)
+    expect look(land, eye.latitude, eye.longitude, azimuth, above) == :clear
+    if skyline > -1.97 {
+      grazed += 1
+      for elevation in [(skyline + 0.03).max_ignoring_nan(0.0), skyline + 1.97] {
+        expect look(land, eye.latitude, eye.longitude, azimuth, elevation) == :grazing
+      }
+    }
+  }
+
+  expect grazed > 0
 }
 
 // Visits every stride, as far as any land on the Earth could matter.
