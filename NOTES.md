@@ -25,7 +25,7 @@ The relay looks at the sky once a second. In these rules, a satellite is "hidden
 - A blocked packet is lost, not held.
 - A satellite gives a quarter of its rate within 2° of a part of the ship, or within 2° above the land. Passing beside a cliff doesn't slow the link.
 - Sight is decided with angles rounded to 0.01°.
-- A terrain cell is a block with a flat top. If the grid is so coarse that the ship's own cell is higher than its antenna, that's an outage caused by terrain.
+- A terrain cell is a block with a flat top. If the grid is so coarse that the ship's own cell is higher than its antenna, that's an outage caused by terrain. If it's lower, but above sea level, it can be grazed like any other.
 - Within 0.000000001° of a cell's edge, which is 0.1 mm at most, counts as exactly on it. A sight line that sets out due east or west is a great circle, so it bends off its parallel toward the equator at once.
 - A ship that's exactly on the terrain grid's edge is on the grid. One that's on it gets no warning, even if its sight lines leave the grid.
 - The Earth is a sphere. Refraction, weather, and the ship's roll and pitch are left out.

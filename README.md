@@ -111,7 +111,7 @@ If the ship is outside the terrain grid at the start of any second, the relay wr
 
     warning: off the terrain grid for 946 of 3600 seconds, first at 2654000; that is taken as open sea
 
-The link uses the fastest satellite in sight. One gives a quarter of its rate if its sight line passes within 2° above the land, or within 2° above or beside a part of the ship. Passing beside a cliff doesn't slow it.
+The link uses the fastest satellite in sight. One gives a quarter of its rate if its sight line passes within 2° above the land, or within 2° above or beside a part of the ship. Passing beside a cliff doesn't slow it. Any cell above sea level counts as land, even if it's lower than the antenna, so long as the line passes over it and is less than 2° above its top somewhere, as seen from the antenna. Open sea doesn't count, and nor does land that's out of sight behind the sea's horizon.
 
 ## The protocol
 It's lines of text over TCP. Times are milliseconds since the departure.
@@ -189,7 +189,7 @@ Of the live relay:
 
 These are only tested:
 
-- Reading the files, and the geometry that places the ship and the satellites and follows a sight line over the land. Sight lines are compared with a separate, slow calculation, over square and oblong cells, near and far. Those from a cell's edge are compared with those from just inside it, and skipping low land is compared with visiting every cell. Which satellites are up is compared with a plain search of the table.
+- Reading the files, and the geometry that places the ship and the satellites and follows a sight line over the land. Sight lines are compared with a separate, slow calculation, over square and oblong cells, near and far, and over low land on either side of the horizon. Those from a cell's edge are compared with those from just inside it, and skipping low land is compared with visiting every cell. Which satellites are up is compared with a plain search of the table.
 - That the extra delays are equally likely, and unrelated from one packet to the next and between the directions. That `--jitter-ms` is read, that a live datagram gets its own direction's jitter, and that jitter changes no outage, window or daily time.
 - That land far from the sight lines doesn't make the relay much slower to listen. slow/low_satellites.py times a fortnight, and is run by hand on an idle machine.
 - That jitter overflows no socket. Drawn even streams and their echoes are played into a model of Linux's usual buffer. slow/live_jitter.py tries real sockets and times the hand-overs, and is run by hand on an idle machine.

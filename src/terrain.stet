@@ -25,11 +25,38 @@ fn Ray.height_m(self, distance_m: F64) -> F64 {
   @start_m + distance_m * (@slope + distance_m * (0.5 / earth_radius_m))
 }
 
-// Returns the distance beyond which the ray is above this height, or 0 if it starts above it.
+// One that points down is nearest to the sea at this distance.
+fn Ray.lowest_at_m(self) -> F64 { (-@slope * earth_radius_m).max_ignoring_nan(0.0) }
+
+// Returns the distance beyond which the ray stays above this height.
 fn Ray.reach_m(self, height_m: F64) -> F64 {
+  if height_m <= @height_m(@lowest_at_m()) { return 0.0 }
   rise_m = height_m - @start_m
-  if rise_m <= 0.0 { return 0.0 }
-  2.0 * rise_m / (@slope + (@slope * @slope + 2.0 * rise_m / earth_radius_m).sqrt())
+  earth_radius_m * ((@slope * @slope + 2.0 * rise_m / earth_radius_m).sqrt() - @slope)
+}
+
+// Land matters if it rises above the ray, above the sea, and above the sea's horizon.
+type Floor { ray: Ray, horizon_m: F64 }
+
+fn Floor.new(eye_height_m: F64, elevation: Int) -> Floor {
+  Floor {
+    ray: Ray(eye_height_m, elevation),
+    horizon_m: (2.0 * earth_radius_m * eye_height_m).sqrt(),
+  }
+}
+
+// Returns the floor's least height between two distances. It falls, if at all, and then rises.
+fn Floor.lowest_m(self, from_m: F64, to_m: F64) -> F64 {
+  bottom_m = @ray.lowest_at_m().min_ignoring_nan(@horizon_m)
+  distance_m = bottom_m.min_ignoring_nan(to_m).max_ignoring_nan(from_m)
+  beyond_m = (distance_m - @horizon_m).max_ignoring_nan(0.0)
+  @ray.height_m(distance_m).max_ignoring_nan(beyond_m * beyond_m * (0.5 / earth_radius_m))
+}
+
+// Returns the distance beyond which no land of this height rises above the floor.
+fn Floor.reach_m(self, height_m: F64) -> F64 {
+  if height_m <= 0.0 { return 0.0 }
+  @ray.reach_m(height_m).min_ignoring_nan(@horizon_m + (2.0 * earth_radius_m * height_m).sqrt())
 }
 
 // A stride as seen along the grid's columns or its rows, measured in cells. It's at `start` when
@@ -63,40 +90,41 @@ fn Axis.next_cell(self, cell: Int) -> Int {
   if @change > 0.0 { cell + 1 } else { cell - 1 }
 }
 
-// `line` is the sight line, and land that rises above `lower` is grazed.
-type Beam { line: Ray, lower: Ray }
+// Land that rises above `line` hides the satellite, and land that rises above `lower` is grazed.
+type Beam { line: Floor, lower: Floor }
 
 fn Beam.new(eye_height_m: F64, elevation: Int) -> Beam {
   Beam {
-    line: Ray(eye_height_m, elevation),
-    lower: Ray(eye_height_m, max(elevation - angles.grazing_margin, 0)),
+    line: Floor(eye_height_m, elevation),
+    lower: Floor(eye_height_m, elevation - angles.grazing_margin),
   }
 }
 
-// Returns the ray that land has to rise above to matter. A line that has grazed can only be hidden.
-fn Beam.ray_after(self, cover: Cover) -> Ray {
+// Returns what land has to rise above to matter. A line that has grazed can only be hidden.
+fn Beam.floor_after(self, cover: Cover) -> Floor {
   if cover is :clear { @lower } else { @line }
 }
 
-// Both rays only rise, so each is lowest over a cell where it enters it.
 fn cover_of_cells(land: Grid, beam: Beam, start_m: F64, across: Axis, up: Axis) -> Cover {
   ((across_in, across_out), (up_in, up_out)) = (across.overlap(), up.overlap())
   var progress = across_in.max_ignoring_nan(up_in).max_ignoring_nan(0.0)
   end = across_out.min_ignoring_nan(up_out).min_ignoring_nan(1.0)
   var column = across.cell_at(progress), row = up.cell_at(progress), cover = Cover.clear
   while progress < end and 0 <= column < land.columns and 0 <= row < land.rows {
-    distance_m = (start_m + progress * stride_m).max_ignoring_nan(hair_m)
+    (column_exit, row_exit) = (across.exit_from(column), up.exit_from(row))
+    exit = column_exit.min_ignoring_nan(row_exit)
+    from_m = (start_m + progress * stride_m).max_ignoring_nan(hair_m)
+    to_m = start_m + exit.min_ignoring_nan(end) * stride_m
     height_m = land.height_m(column, row)
-    if height_m > beam.lower.height_m(distance_m) {
-      if height_m > beam.line.height_m(distance_m) { return :hidden(land.middle_of(column, row)) }
+    if height_m > beam.lower.lowest_m(from_m, to_m) {
+      if height_m > beam.line.lowest_m(from_m, to_m) { return :hidden(land.middle_of(column, row)) }
       cover = :grazing
     }
 
     // A line through a corner doesn't pass over the cells to either side.
-    (column_exit, row_exit) = (across.exit_from(column), up.exit_from(row))
     if not row_exit < column_exit { column = across.next_cell(column) }
     if not column_exit < row_exit { row = up.next_cell(row) }
-    progress = column_exit.min_ignoring_nan(row_exit)
+    progress = exit
   }
 
   cover
@@ -142,7 +170,9 @@ fn follow(land: Grid, beam: Beam, track: Track, before: Cover, from: Stop, to: S
 
   length = (to.distance_m() - from.distance_m()) / earth_radius_m
   highest_m = land.bound_m(sphere.region_between(from.point, to.point, length))
-  if highest_m <= beam.ray_after(before).height_m(from.distance_m()) { return before }
+  if highest_m <= beam.floor_after(before).lowest_m(from.distance_m(), to.distance_m()) {
+    return before
+  }
 
   middle = Stop(track, (from.strides + to.strides) / 2)
 
@@ -162,7 +192,7 @@ pub fn cover_from(land: Grid, eye: Point, eye_height_m: F64, direction: Directio
   track = eye.track_toward(angles.to_degrees(direction.azimuth))
   var cover = Cover.clear, from = Stop { strides: 0, point: eye }
   while cover is not :hidden(_) {
-    reach = (beam.ray_after(cover).reach_m(land.peak_m) / stride_m).ceil().to_int()
+    reach = (beam.floor_after(cover).reach_m(land.peak_m) / stride_m).ceil().to_int()
       else panic("no land is over 9 km high")
     if from.strides >= reach { break }
 

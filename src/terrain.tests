@@ -60,7 +60,11 @@ test "a line due north or south visits each cell of its column" {
 test "a far mountain sinks behind the curve of the Earth" {
   // At 111 km, the sea has fallen away by 970 m.
   expect look(grid_of(1.0, -0.05, 0.1, 1, [1000]), 0.0, 0.0, 0.0, 0.0) is :hidden(_)
-  expect look(grid_of(1.0, -0.05, 0.1, 1, [980]), 0.0, 0.0, 0.0, 0.0) == :clear
+  expect look(grid_of(1.0, -0.05, 0.1, 1, [980]), 0.0, 0.0, 0.0, 0.0) == :grazing
+
+  // The sea's horizon, 16 km away, hides all that's below 712 m there.
+  expect look(grid_of(1.0, -0.05, 0.1, 1, [715]), 0.0, 0.0, 0.0, 0.0) == :grazing
+  expect look(grid_of(1.0, -0.05, 0.1, 1, [709]), 0.0, 0.0, 0.0, 0.0) == :clear
 }
 
 test "a cliff is seen across the date line, and across the seam of a grid of the whole Earth" {
@@ -82,7 +86,8 @@ test "oblong cells are placed by their width, on either side of the date line" {
 
 test "a ship that the grid puts inside a hill sees nothing, even overhead" {
   expect look(grid_of(0.0, 0.0, 1.0, 1, [21]), 0.5, 0.5, 0.0, 90.0) is :hidden(_)
-  expect look(grid_of(0.0, 0.0, 1.0, 1, [19]), 0.5, 0.5, 0.0, 0.0) == :clear
+  expect look(grid_of(0.0, 0.0, 1.0, 1, [19]), 0.5, 0.5, 0.0, 0.0) == :grazing
+  expect look(grid_of(0.0, 0.0, 1.0, 1, [19]), 0.5, 0.5, 0.0, 2.0) == :clear
 }
 
 // A route's geometry leaves the ship this far from where the planner put it.
