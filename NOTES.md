@@ -12,7 +12,7 @@ The relay looks at the sky once a second. In these rules, a satellite is "hidden
 4. Every outage is listed, and nothing is listed that isn't one.
 5. A packet that crosses reaches the other caller once, unchanged and in order, and nobody else. A live reply reaches the ship socket that it was meant for, and no other.
 6. However many sockets send, each live datagram has the fate that it would have in one call that sent the same sizes at the same times.
-7. A promised call gets through, with any jitter, unless it's `jammed`. Any scripted call can be, since the limit of 16 MB applies to them all. Where a call fits, on an idle link, every packet arrives, both ways, if each is sent no sooner than the one before would finish at the call's `kbps` (headers included) and the last would finish within its `length`.
+7. A promised call gets through, with any jitter, unless it's `jammed`. Any scripted call can be, since the limit of 16 MB applies to them all. Where a call fits, on an idle link, every packet arrives, both ways, if each is sent no sooner than the one before would finish at the call's `kbps` (headers included) and the last would finish within its `length`. Live, a full socket can still drop what jitter bunches in the last second of sight, as README.md says.
 8. Every window that a call fits in is listed, and nothing else. A date is `none` only if no start fits, and no time fits more dates than the usual one.
 9. Jitter never makes a packet arrive more than `N` ms later than it would have without it, where `N` is `--jitter-ms`. It takes no time on the transmitter.
 10. Without `--jitter-ms`, or with 0, nothing jitters, and no answer mentions it.

@@ -158,7 +158,7 @@ These are proved of the link:
 
 - A packet is only given an arrival time if some satellite is in sight at every moment from its sending to its arrival. Arrivals are later than the sending, and in order.
 - Each second has the rate and the delay of the best satellite in sight, with a quarter of its rate if it grazes the land or is within 2° of the ship.
-- A packet takes just the time that the rate, the delay, its extra delay and the packets ahead of it call for. The extra delay is 0 to `N` ms. It's only raised above its draw to spread out a bunch, never for a packet that's `N` ms or more behind the one ahead, and it's only cut short where sight ends. A packet is only lost if sight is lost before it could arrive with no extra delay, or if it would wait over 2 s for its turn.
+- A packet takes just the time that the rate, the delay, its extra delay and the packets ahead of it call for. The extra delay is 0 to `N` ms. It's only cut short where sight ends, and is never raised for a packet that would arrive `N` ms or more behind the one ahead without jitter. Which of the others are spread out is only tested. A packet is only lost if sight is lost before it could arrive with no extra delay, or if it would wait over 2 s for its turn.
 - Given the same traffic, the link loses the same packets with jitter as without, and its transmitter is just as busy. Jitter makes each of the rest 0 to `N` ms later.
 - A link is idle at first, and again within ten minutes of its latest packet. An idle link with ten minutes of sight ahead never loses a packet.
 

@@ -135,6 +135,13 @@ pub fn Link.carry(
       )
   }
 
+  // The next packet is spread from the latest that arrived, and never from one that was lost.
+  claim if result is :lost(_) { @bunch == old @bunch }
+  claim if result is :arrives(_) {
+    forecast.services[turn_us / 1_000_000] is some(service)
+      and @bunch.steady == @busy_until_us.ceil_div(1000) + service.delay_ms
+  }
+
   start_us = max(sent * 1000, @busy_until_us)
   if first_break(forecast, sent, sent) is some(loss) { return :lost(loss) }
   if start_us - sent * 1000 > max_queue_us { return :lost(:congestion) }
