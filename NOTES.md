@@ -1,29 +1,19 @@
 # Notes
 
-## Open questions
-None.
-
 ## Rules that must always hold
 The relay looks at the sky once a second. In these rules, a satellite is "hidden" for the whole of a second if it's hidden at the start of that second, and otherwise for none of it. So an outage that falls between two looks isn't one.
 
 1. No packet crosses while every satellite is hidden. A packet crosses from its sending to its arrival time.
 2. A suggested heading always clears the ship's own obstructions at that place and time.
-3. The same route and timed traffic always produce exactly the same deliveries, for the same `--jitter-ms`.
-4. Every outage is listed, and nothing is listed that isn't one.
-5. A packet that crosses reaches the other caller once, unchanged and in order, and nobody else. A live reply reaches the ship socket that it was meant for, and no other.
-6. However many sockets send, each live datagram has the fate that it would have in one call that sent the same sizes at the same times.
-7. A promised call gets through, with any jitter, unless it's `jammed`. Any scripted call can be, since the limit of 16 MB applies to them all. Where a call fits, on an idle link, every packet arrives, both ways, if each is sent no sooner than the one before would finish at the call's `kbps` (headers included) and the last would finish within its `length`. Live, a full socket can still drop what jitter bunches in the last second of sight, as README.md says.
-8. Every window that a call fits in is listed, and nothing else. A date is `none` only if no start fits, and no time fits more dates than the usual one.
-9. Jitter never makes a packet arrive more than `N` ms later than it would have without it, where `N` is `--jitter-ms`. It takes no time on the transmitter.
-10. Without `--jitter-ms`, or with 0, nothing jitters, and no answer mentions it.
-11. Jitter never reorders a packet, and never loses one.
-12. `WINDOWS` and `DAILY` go by the satellite's own delay. They count neither the jitter nor the time to transmit a packet.
-13. A ship that sails along a cell's edge has the outages that it would have just inside the cell that owns that edge.
-14. With up to 500 ship addresses, none is forgotten, and each reply reaches its own socket and no other.
+3. The same route and timed traffic always produce exactly the same deliveries, for the same `--jitter-ms`. However many sockets send, each live datagram has the fate that it would have in one call that sent the same sizes at the same times.
+4. Every outage is listed, and nothing is listed that isn't one. A ship that sails along a cell's edge has the outages that it would have just inside the cell that owns that edge.
+5. A packet that crosses reaches the other caller once, unchanged and in order, and nobody else. A live reply reaches the ship socket that it was meant for, and no other, and with up to 500 ship addresses none is forgotten.
+6. Every window that a call fits in is listed, and nothing else. A date is `none` only if no start fits, and no time fits more dates than the usual one.
+7. A promised call gets through, with any jitter. Where a call fits, on an idle link, every packet arrives, both ways, if each is sent no sooner than the one before would finish at the call's `kbps` (headers included) and the last would finish within its `length`. There are two exceptions, which README.md gives: any scripted call can be `jammed`, and live, a full socket can drop what jitter bunches in the last second of sight.
+8. Jitter only delays a packet, and by no more than `--jitter-ms`. It never reorders or loses one, and takes no time on the transmitter.
 
 ## Other rules
 - A blocked packet is lost, not held.
-- A satellite gives a quarter of its rate within 2° of a part of the ship, or within 2° above the land. Passing beside a cliff doesn't slow the link.
 - Sight is decided with angles rounded to 0.01°.
 - A terrain cell is a block with a flat top. If the grid is so coarse that the ship's own cell is higher than its antenna, that's an outage caused by terrain. If it's lower, but above sea level, it can be grazed like any other.
 - Within 0.000000001° of a cell's edge, which is 0.1 mm at most, counts as exactly on it. A sight line that sets out due east or west is a great circle, so it bends off its parallel toward the equator at once.
