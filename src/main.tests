@@ -719,19 +719,18 @@ fn with_anchorage(scene: fn()) {
     2027-06-14T08:00:00Z,78.002,15.2,0
     2027-06-17T08:00:00Z,78.002,15.2,0
     """
-  satellites = """
-    time,satellite,azimuth,elevation,kbps,delay_ms
-    2027-06-14T16:00:00Z,a,90,80,704,40
-    2027-06-14T16:40:00Z,a,90,80,704,40
-    2027-06-15T16:20:00Z,b,90,80,704,40
-    2027-06-15T17:00:00Z,b,90,80,704,40
-    2027-06-16T18:00:00Z,c,90,80,704,40
-    2027-06-16T18:20:00Z,c,90,80,704,40
-    2027-06-16T23:50:00Z,d,90,80,704,40
-    2027-06-17T00:30:00Z,d,90,80,704,40
-    2027-06-15T16:45:00Z,e,90,80,4000,600
-    2027-06-15T16:50:00Z,e,90,80,4000,600
-    """
+  satellites = samples.satellite_table([
+    "2027-06-14T16:00:00Z,a,90,80,704,40",
+    "2027-06-14T16:40:00Z,a,90,80,704,40",
+    "2027-06-15T16:20:00Z,b,90,80,704,40",
+    "2027-06-15T17:00:00Z,b,90,80,704,40",
+    "2027-06-16T18:00:00Z,c,90,80,704,40",
+    "2027-06-16T18:20:00Z,c,90,80,704,40",
+    "2027-06-16T23:50:00Z,d,90,80,704,40",
+    "2027-06-17T00:30:00Z,d,90,80,704,40",
+    "2027-06-15T16:45:00Z,e,90,80,4000,600",
+    "2027-06-15T16:50:00Z,e,90,80,4000,600",
+  ])
   with_relay(route, satellites, example_ship, example_terrain, flags: ["--max-gap", "1h"], scene)
 }
 
@@ -951,7 +950,7 @@ fn with_small_voyage(
   (start, end) = ("2027-06-14T08:00:00Z", "2027-06-14T08:10:00Z")
   with_relay(
     "time,latitude,longitude,heading\n{start},{from},0\n{end},{to},\n",
-    "time,satellite,azimuth,elevation,kbps,delay_ms\n{start},s,{satellite},40\n{end},s,{satellite},40\n",
+    samples.satellite_table([start, end].map(time => "{time},s,{satellite},40")),
     `{"antenna_height_m": 24, "min_elevation": 0, "obstructions": []}`,
     terrain,
     flags: flags,

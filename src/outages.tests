@@ -1,21 +1,14 @@
 import random
-import ./samples
+import ./samples { ship_with }
 
 fn Outage.summary(self) -> (Int, Int, Cause, Int?) { (@from, @until, @cause, @suggestion()) }
 
-fn ship_with(obstructions: Str) -> Text {
-  `{"antenna_height_m": 20, "min_elevation": 5, "obstructions": [` + obstructions + "]}"
-}
-
 // One satellite, which is placed by rows of the seconds since the departure, azimuth and elevation.
 fn moving_sky(rows: [(Int, Int, Int)]) -> Text {
-  var text = "time,satellite,azimuth,elevation,kbps,delay_ms\n"
-  for (second, azimuth, elevation) in rows {
+  samples.satellite_table(rows.map(((second, azimuth, elevation)) => {
     time = "08:{(second / 60).zero_pad(2)}:{(second % 60).zero_pad(2)}"
-    text.add("2027-06-14T{time}Z,a,{azimuth},{elevation},80,100\n")
-  }
-
-  text
+    "2027-06-14T{time}Z,a,{azimuth},{elevation},80,100"
+  }))
 }
 
 test "no heading clears a cliff, and the smallest turn is suggested for the funnel" {

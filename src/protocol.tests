@@ -9,10 +9,10 @@ fn number(text: Str?) -> Int { text?.to_int() else panic("that isn't a number") 
 
 // Two satellites wander about the sky, and three parts of the ship stand anywhere.
 fn random_forecast(seed: Int) -> Forecast {
-  var rng = random.new(seed), table = "time,satellite,azimuth,elevation,kbps,delay_ms\n"
+  var rng = random.new(seed), rows = List<Text>()
   for name in ["a", "b"] {
     for time in ["00:0{rng.below(4)}", "00:50", "01:{37 + rng.below(4)}"] {
-      table.add("2027-06-14T08:{time}Z,{name},{rng.below(360)},{3 + rng.below(20)},80,100\n")
+      rows.push("2027-06-14T08:{time}Z,{name},{rng.below(360)},{3 + rng.below(20)},80,100")
     }
   }
 
@@ -20,8 +20,7 @@ fn random_forecast(seed: Int) -> Forecast {
     "\{\"name\": \"part{i}\", \"from\": {rng.below(360)}, \"to\": {rng.below(360)}, \"top\": 40}"
   })
 
-  vessel = `{"antenna_height_m": 20, "min_elevation": 5, "obstructions": [` + parts.join(",") + "]}"
-  Forecast(samples.fjord(table, vessel))
+  Forecast(samples.fjord(samples.satellite_table(rows), samples.ship_with(parts.join(","))))
 }
 
 test "OUTAGES has the seconds when LOOK says the link is down, and numbers each unbroken run" {

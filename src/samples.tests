@@ -16,13 +16,12 @@ pub const route_csv = """
   """
 
 // One satellite stands in the east throughout, and a slower one in the south for the first 10 s.
-pub const satellites_csv = """
-  time,satellite,azimuth,elevation,kbps,delay_ms
-  2027-06-14T08:00:00Z,east,90,20,80,100
-  2027-06-14T08:01:40Z,east,90,20,80,100
-  2027-06-14T08:00:00Z,south,180,40,8,300
-  2027-06-14T08:00:10Z,south,180,40,8,300
-  """
+pub const satellites_csv: Text = satellite_table([
+  "2027-06-14T08:00:00Z,east,90,20,80,100",
+  "2027-06-14T08:01:40Z,east,90,20,80,100",
+  "2027-06-14T08:00:00Z,south,180,40,8,300",
+  "2027-06-14T08:00:10Z,south,180,40,8,300",
+])
 
 // Half a kilometre east of the route, a cliff hides that satellite from 20 s to 30 s. Beside it
 // is a lower one, which comes within a degree of the sight line until 40 s.
@@ -37,18 +36,23 @@ pub const terrain_asc = """
   """
 
 // From 60 s to 70 s the bow points west, which puts the funnel in the way.
-pub const ship_json = `
-  {
-    "antenna_height_m": 20,
-    "min_elevation": 5,
-    "obstructions": [{"name": "funnel", "from": 165, "to": 200, "top": 30}]
-  }
-  `
+pub const ship_json: Text = ship_with(`{"name": "funnel", "from": 165, "to": 200, "top": 30}`)
+
+// Returns a ship.json. The obstructions are JSON objects, with commas between them.
+pub fn ship_with(obstructions: Str) -> Text {
+  `{"antenna_height_m": 20, "min_elevation": 5, "obstructions": [` + obstructions + "]}"
+}
+
+pub fn satellite_table(rows: [Text]) -> Text {
+  "time,satellite,azimuth,elevation,kbps,delay_ms\n{rows.map(row => "{row}\n").join("")}"
+}
 
 // Returns a table of satellites that stand still. Each is a row without its time.
 pub fn fixed_sky(satellites: [Str]) -> Text {
-  rows = satellites.map(row => "2027-06-14T08:00:00Z,{row}\n2027-06-14T08:01:40Z,{row}\n")
-  "time,satellite,azimuth,elevation,kbps,delay_ms\n{rows.join("")}"
+  satellite_table(satellites.flat_map(row => [
+    "2027-06-14T08:00:00Z,{row}",
+    "2027-06-14T08:01:40Z,{row}",
+  ]))
 }
 
 pub fn fjord(satellites: Str = satellites_csv, vessel: Str = ship_json) -> Voyage {
@@ -70,19 +74,19 @@ pub fn drawn_anchorage(
   passes: Int,
   grain: Duration = 1s,
 ) -> Voyage {
-  var table = "time,satellite,azimuth,elevation,kbps,delay_ms\n"
+  var rows = List<Text>()
   grains = length / grain + 1
   for name in 0..passes {
     from = departure + grain * rng.below(grains)
     until = from + grain * (1 + rng.below(2 * grains / passes + 1))
     service = "{rates[rng.below(rates.size)]},{delays[rng.below(delays.size)]}"
-    for time in [from, until] { table.add("{timestamp(time)},s{name},0,80,{service}\n") }
+    for time in [from, until] { rows.push("{timestamp(time)},s{name},0,80,{service}") }
   }
 
   planned = route.parse(
     "time,latitude,longitude,heading\n{timestamp(departure)},9,9,0\n{timestamp(departure + length)},9,9,0\n"
   )
-  Voyage { ..fjord(), sky: sky.parse(table, planned, 2400h), route: planned }
+  Voyage { ..fjord(), sky: sky.parse(satellite_table(rows), planned, 2400h), route: planned }
 }
 
 pub const rates = [7, 256, 257, 704]

@@ -1,4 +1,5 @@
 import random
+import ./samples { satellite_table }
 
 const day_at_sea = """
   time,latitude,longitude,heading
@@ -8,8 +9,7 @@ const day_at_sea = """
 
 // Each row is the time of day, and then the rest of a row of the table.
 fn sky_of(rows: [Str], max_gap: Duration = 10m) -> Sky {
-  body = rows.map(row => "2027-06-14T{row}\n").join("")
-  parse("time,satellite,azimuth,elevation,kbps,delay_ms\n{body}", route.parse(day_at_sea), max_gap)
+  parse(satellite_table(rows.map(row => "2027-06-14T{row}")), route.parse(day_at_sea), max_gap)
 }
 
 fn Sky.described(self, second: Second) -> Text {
@@ -78,9 +78,9 @@ test "the satellites at each second are those that a plain search of the table f
   }
 
   var lines =
-    rows.map(row => "{planned.departure + row.ms * 1ms}, {row.name}, 0, 30, {row.kbps}, 40\n")
+    rows.map(row => "{planned.departure + row.ms * 1ms}, {row.name}, 0, 30, {row.kbps}, 40")
   rng.shuffle(edit lines)
-  sky = parse("time,satellite,azimuth,elevation,kbps,delay_ms\n{lines.join("")}", planned, 130s)
+  sky = parse(satellite_table(lines), planned, 130s)
   for second in 0..planned.seconds {
     var expected = List<Int>()
     for i in 1..rows.size {
