@@ -2,15 +2,13 @@ import random
 import ./samples
 import ./voyage { Voyage }
 
-// Each packet is the time that it's sent, and its size.
+// Returns the fates of the ship's packets on the sample voyage.
 fn fates(
   packets: [(Int, Int)],
   satellites: Str = samples.satellites_csv,
   jitter_ms: JitterMs = 0,
 ) -> List<Fate> {
-  forecast = Forecast(samples.fjord(satellites), jitter_ms)
-  var link = Link()
-  packets.map(((sent, size)) => link.carry(forecast, :ship, sent, size))
+  samples.send_over_new_link(Forecast(samples.fjord(satellites), jitter_ms), :ship, packets)
 }
 
 // With its headers, a packet of 72 bytes takes 10 ms to send at the sample's 80 kbps.
@@ -108,9 +106,8 @@ test "jitter keeps packets in order and in sight, loses none, and adds no more t
 
 // Sends packets of one size at these times, and returns when they arrive.
 fn arrivals(forecast: Forecast, sender: Side, times: [Int], size: PayloadSize) -> List<Int> {
-  var link = Link()
-  times.map(sent => {
-    :arrives(at) = link.carry(forecast, sender, sent, size) else panic("the link lost a packet")
+  samples.send_over_new_link(forecast, sender, times.map(sent => (sent, Int(size)))).map(fate => {
+    :arrives(at) = fate else panic("the link lost a packet")
     at
   })
 }

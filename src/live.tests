@@ -2,7 +2,6 @@
 import fake_net
 import random
 import sim
-import ./link
 import ./samples
 
 // `at` is the millisecond of the voyage at which it's sent, or at which it's heard. On the ship,
@@ -118,12 +117,12 @@ test "datagrams that cross both ways at once are each heard once, at their arriv
   }
 }
 
-// Sends them in turn over one new link, and returns those that cross, with their arrival times.
+// Returns those that would cross a new link, with their arrival times.
 fn crossings(forecast: Forecast, sender: Side, script: [Datagram]) -> List<Datagram> {
-  var alone = link.Link(), crossed = List<Datagram>()
-  for sent in script {
-    :arrives(at) = alone.carry(forecast, sender, sent.at, sent.payload.size) else continue
-    crossed.push(Datagram { ..sent, at })
+  packets = script.map(sent => (sent.at, Int(sent.payload.size)))
+  var crossed = List<Datagram>()
+  for i, fate in samples.send_over_new_link(forecast, sender, packets) {
+    if fate is :arrives(at) { crossed.push(Datagram { ..script[i], at }) }
   }
 
   crossed

@@ -1,12 +1,16 @@
-// A voyage that's small enough to work out by hand. For 100 seconds, the ship sails north from
-// the equator at 0.0001° a second, which is 11 m.
+// The voyages and helpers that several modules' tests share.
 import random
+import ./call { Side }
+import ./forecast { Forecast }
 import ./grid
+import ./link { Fate, Link }
 import ./route
 import ./ship
 import ./sky
 import ./voyage { Voyage }
 
+// This voyage is small enough to work out by hand. For 100 seconds, the ship sails north from the
+// equator at 0.0001° a second, which is 11 m.
 pub const route_csv = """
   time,latitude,longitude,heading
   2027-06-14T08:00:00Z,0,0,
@@ -96,4 +100,10 @@ pub const jitters = [0, 30, 1000]
 // A Moment's own text leaves out the microseconds.
 fn timestamp(time: Moment) -> Text {
   "{"{time}".trim_suffix("Z")}{time.micros().floor_mod(1000).zero_pad(3)}Z"
+}
+
+// Each packet is the time that it's sent, and its size.
+pub fn send_over_new_link(forecast: Forecast, sender: Side, packets: [(Int, Int)]) -> List<Fate> {
+  var link = Link()
+  packets.map(((sent, size)) => link.carry(forecast, sender, sent, size))
 }
