@@ -7,31 +7,10 @@ import server/scenarios {
   checkpoint, close, send_sigterm, wait, start, udp_connect_to, udp_listen_at, write_bytes,
 }
 import ./samples
+import ./scenes/relay { with_relay }
+import ./scenes/voyages { Folder, anchorage, example, sample, sample_under }
 
 with scenarios
-
-fn with_relay(
-  route: Str = samples.route_csv,
-  satellites: Str = samples.satellites_csv,
-  vessel: Str = samples.ship_json,
-  terrain: Str = samples.terrain_asc,
-  autostart: Bool = true,
-  flags: [Str] = [],
-  scene: fn(),
-) {
-  scenarios.run(
-    main,
-    autostart: autostart,
-    settings: ["--voyage", "trip", "--listen", "127.0.0.1:8090"] + flags,
-    files: [
-      ("trip/route.csv", route),
-      ("trip/satellites.csv", satellites),
-      ("trip/ship.json", vessel),
-      ("trip/terrain.asc", terrain),
-    ],
-    scene,
-  )
-}
 
 // Sends text on the named connection, which stays open, and returns what arrives within a second.
 fn send(connection: Str, text: Str) -> Text {
@@ -65,7 +44,8 @@ test "OUTAGES lists each outage with its cause and the headings that clear it" {
 }
 
 test "the parts of an unbroken outage share a number" {
-  with_relay(route: samples.route_csv.replace("08:01:00Z,0.006", "08:00:30Z,0.003"), () => {
+  route = sample.route.replace("08:01:00Z,0.006", "08:00:30Z,0.003")
+  with_relay(Folder { ..sample, route }, () => {
     [cliff, funnel, end] = send("planner", "OUTAGES\n").lines()[..] else panic("not three lines")
     expect cliff.starts_with("OUTAGE 1 from=20000 until=30000 ")
     expect funnel.starts_with("OUTAGE 1 from=30000 until=70000 ")
@@ -111,28 +91,11 @@ test "what came before a refused line is still answered" {
 }
 
 test "a bad file is named, and the relay doesn't start" {
-  with_relay(
-    route: "time,latitude,longitude,heading\n2027-06-14T08:00:00Z,95,0,\n",
-    autostart: false,
-    () => {
-      outcome = scenarios.run_command("--voyage trip --listen 127.0.0.1:8090")
-      expect outcome.exit_code == 2 and outcome.stderr.contains("route.csv")
-    },
-  )
-}
-
-const example_route: Str = embed "../example/fjord/route.csv"
-const example_satellites: Str = embed "../example/fjord/satellites.csv"
-const example_ship: Str = embed "../example/fjord/ship.json"
-const example_terrain: Str = embed "../example/fjord/terrain.asc"
-
-fn with_example(
-  route: Str = example_route,
-  terrain: Str = example_terrain,
-  flags: [Str] = [],
-  scene: fn(),
-) {
-  with_relay(route, example_satellites, example_ship, terrain, flags: flags, scene)
+  route = "time,latitude,longitude,heading\n2027-06-14T08:00:00Z,95,0,\n"
+  with_relay(Folder { ..sample, route }, autostart: false, () => {
+    outcome = scenarios.run_command("--voyage trip --listen 127.0.0.1:8090")
+    expect outcome.exit_code == 2 and outcome.stderr.contains("route.csv")
+  })
 }
 
 // Returns the warnings that the relay has written to standard error since it was started.
@@ -146,14 +109,16 @@ fn off_grid_warning(counts: Str) -> Text {
 
 test "the example gives no warning, however its grid's longitude is written" {
   corner = each("xllcorner 15.0", "xllcorner -345.0")
-  with_example(terrain: example_terrain.replace("xllcorner 15.0", corner), () => {
+  terrain = example.terrain.replace("xllcorner 15.0", corner)
+  with_relay(Folder { ..example, terrain }, () => {
     expect warnings().is_empty()
     expect send("planner", "OUTAGES\n").contains(" down_ms=1527000 ")
   })
 }
 
 test "a route with its latitudes and longitudes swapped gives a warning, and is open sea" {
-  with_example(route: example_route.replace("latitude,longitude", "longitude,latitude"), () => {
+  route = example.route.replace("latitude,longitude", "longitude,latitude")
+  with_relay(Folder { ..example, route }, () => {
     expect warnings() == [off_grid_warning("3600 of 3600 seconds, first at 0")]
     expect send("planner", "OUTAGES\n")
       .ends_with("END outages=3 down_ms=497000 voyage_ms=3600000\n")
@@ -165,8 +130,8 @@ test "a route that's off the grid once or twice gives one warning" {
     ("78.002", "946 of 3600 seconds, first at 2654000"),
     ("77.993", "1057 of 3600 seconds, first at 0"),
   )
-  route = example_route.replace("78.13", "78.21").replace("78.002", first_latitude)
-  with_example(route: route, () => { expect warnings() == [off_grid_warning(counts)] })
+  route = example.route.replace("78.13", "78.21").replace("78.002", first_latitude)
+  with_relay(Folder { ..example, route }, () => { expect warnings() == [off_grid_warning(counts)] })
 }
 
 fn degrees(hundredths: Int) -> Text { (F64(hundredths) / 100.0).to_fixed(2) }
@@ -196,7 +161,7 @@ test "the planner is told of exactly the seconds that begin off the grid" (seed:
     if second < seconds and not is_on { off.push(second) }
   }
 
-  with_relay(route: route, terrain: terrain, () => {
+  with_relay(Folder { ..sample, route, terrain }, () => {
     expect warnings() == off.first_items(1)
       .map(first => off_grid_warning("{off.size} of {seconds} seconds, first at {first * 1000}"))
   })
@@ -333,7 +298,7 @@ test "a waiting caller is answered as soon as its partner joins, sends or leaves
 
 test "SEND waits while the partner has 16 MB unread, until it's read or both are jammed" {
   is_read = each(true, false)
-  with_relay(satellites: samples.fixed_sky(["fast,0,50,1000000,20"]), () => {
+  with_relay(sample_under("fast,0,50,1000000,20"), () => {
     join_both("a")
     flood = "SEND 0 {"x".repeat(65_507)}\n".repeat(257)
     expect send("a-ship", flood).count("SENT") == 256
@@ -348,7 +313,7 @@ test "SEND waits while the partner has 16 MB unread, until it's read or both are
 }
 
 test "a caller that stops reading for nine minutes still gets all its packets" {
-  with_relay(satellites: samples.fixed_sky(["fast,0,50,1000000,20"]), () => {
+  with_relay(sample_under("fast,0,50,1000000,20"), () => {
     join_both("a")
     expect send("a-shore", "WAIT 5000\n") == ""
     _ = send("a-ship", "SEND 0 {"x".repeat(65_507)}\n".repeat(4) + "BYE\n")
@@ -396,7 +361,7 @@ test "callers get the same answers however late they read them, within ten minut
   scripts = ["ship", "shore"].map(side => long_script(edit rng, side))
   pauses: List<Duration?> = [0s, rng.below(590) * 1s, none]
   late = [pauses[rng.below(2)], pauses[rng.below(3)]]
-  with_relay(satellites: samples.fixed_sky(["fast,90,20,1000000,20"]), () => {
+  with_relay(sample_under("fast,90,20,1000000,20"), () => {
     promptly = tasks.map(scripts, script => answers_to(script, none))
     expect promptly.all(answers => answers.size > 200_000 and answers.ends_with("\nBYE\n"))
     expect tasks.map_index(2, i => answers_to(scripts[i], late[i])) == promptly
@@ -449,7 +414,7 @@ const live_flags: [Str] = ["--live-listen", "127.0.0.1:8091", "--live-shore", "1
 // The connections "ship" and "shore" are UDP sockets on either side of the relay.
 fn with_live_relay(from_ms: Str, satellites: Str = samples.satellites_csv, scene: fn()) {
   flags = live_flags + ["--live-from", from_ms]
-  with_relay(satellites: satellites, flags: flags, () => {
+  with_relay(Folder { ..sample, satellites }, flags, () => {
     scenarios.udp_listen_at("shore", 9000)
     scenarios.udp_connect_to("ship", 8091)
     scene()
@@ -523,7 +488,7 @@ fn with_ship_sockets(
   from_ms: Str = "300000",
   scene: fn([net.Socket], net.Socket),
 ) {
-  with_example(flags: live_flags + ["--live-from", from_ms] + flags, () => {
+  with_relay(example, live_flags + ["--live-from", from_ms] + flags, () => {
     sim.set_max_delay(0ms)
     ships = List.filled_by(count, _ => {
       :ok(socket) = Udp.connect("127.0.0.1", 8091) else panic("no route to the relay")
@@ -695,7 +660,7 @@ test "live options that make no sense are refused" {
 }
 
 test "WINDOWS lists the example's windows that a call fits in" {
-  with_example(() => {
+  with_relay(example, () => {
     expect send("planner", "WINDOWS 300000 256 150\n").lines() == [
       "WINDOW 1 from=188000 until=900000 utc=2027-06-14T08:03:08.000Z kbps=704 delay_ms=40 then=slow",
       "WINDOW 2 from=1703000 until=2100000 utc=2027-06-14T08:28:23.000Z kbps=704 delay_ms=40 then=outage",
@@ -712,30 +677,8 @@ test "WINDOWS lists the example's windows that a call fits in" {
   })
 }
 
-// Three days at anchor, with a satellite overhead now and then.
-fn with_anchorage(scene: fn()) {
-  route = """
-    time,latitude,longitude,heading
-    2027-06-14T08:00:00Z,78.002,15.2,0
-    2027-06-17T08:00:00Z,78.002,15.2,0
-    """
-  satellites = samples.satellite_table([
-    "2027-06-14T16:00:00Z,a,90,80,704,40",
-    "2027-06-14T16:40:00Z,a,90,80,704,40",
-    "2027-06-15T16:20:00Z,b,90,80,704,40",
-    "2027-06-15T17:00:00Z,b,90,80,704,40",
-    "2027-06-16T18:00:00Z,c,90,80,704,40",
-    "2027-06-16T18:20:00Z,c,90,80,704,40",
-    "2027-06-16T23:50:00Z,d,90,80,704,40",
-    "2027-06-17T00:30:00Z,d,90,80,704,40",
-    "2027-06-15T16:45:00Z,e,90,80,4000,600",
-    "2027-06-15T16:50:00Z,e,90,80,4000,600",
-  ])
-  with_relay(route, satellites, example_ship, example_terrain, flags: ["--max-gap", "1h"], scene)
-}
-
 test "a faster satellite ends a window, unless the call can bear its delay" {
-  with_anchorage(() => {
+  with_relay(anchorage, ["--max-gap", "1h"], () => {
     for (delay, second) in [
       (150, "until=117900000 utc=2027-06-15T16:20:00.000Z kbps=704 delay_ms=40 then=slow"),
       (600, "until=118800000 utc=2027-06-15T16:20:00.000Z kbps=704 delay_ms=600 then=outage"),
@@ -749,7 +692,7 @@ test "a faster satellite ends a window, unless the call can bear its delay" {
 }
 
 test "DAILY finds a time on the example, and lists no date whose hours miss the voyage" {
-  with_example(() => {
+  with_relay(example, () => {
     expect send("planner", "DAILY 300000 256 150 10:00 11:00 +02:00\n").lines() == [
       "DAY 2027-06-14 usual time=10:07 from=420000 spare_ms=179849",
       "END time=10:07 usual=1 moved=0 none=0",
@@ -760,7 +703,7 @@ test "DAILY finds a time on the example, and lists no date whose hours miss the 
 }
 
 test "DAILY keeps the usual time where it can, and otherwise moves the call or gives it up" {
-  with_anchorage(() => {
+  with_relay(anchorage, ["--max-gap", "1h"], () => {
     expect send("planner", "DAILY 900000 256 150 17:00 21:00 +02:00\n").lines() == [
       "DAY 2027-06-14 usual time=18:22 from=30120000 spare_ms=179849",
       "DAY 2027-06-15 usual time=18:22 from=116520000 spare_ms=120000",
@@ -783,14 +726,14 @@ test "DAILY keeps the usual time where it can, and otherwise moves the call or g
 }
 
 test "a call is moved even to a start that has no time to spare" {
-  with_anchorage(() => {
+  with_relay(anchorage, ["--max-gap", "1h"], () => {
     expect send("planner", "DAILY 1199849 256 150 17:00 21:00 +02:00\n")
       .contains("DAY 2027-06-16 moved time=20:00 from=208800000 spare_ms=0\n")
   })
 }
 
 test "hours that run past midnight belong to the date on which they begin" {
-  with_anchorage(() => {
+  with_relay(anchorage, ["--max-gap", "1h"], () => {
     for (hours, time) in [("23:00 01:00 +00:00", "00:02"), ("20:00 21:00 -03:30", "20:32")] {
       expect send("planner", "DAILY 900000 256 150 {hours}\n").lines() == [
         "DAY 2027-06-14 none longest_ms=0",
@@ -817,8 +760,6 @@ test "WINDOWS and DAILY answer the same during a call, and move no clock" {
   })
 }
 
-fn with_jitter(ms: Str, scene: fn()) { with_example(flags: ["--jitter-ms", ms], scene) }
-
 test "LOOK gives the jitter, if there's any and the link is up" {
   (jitter_ms, at, line) = each(
     ("30", 300_000, "LINK up kbps=704 delay_ms=40 jitter_ms=30"),
@@ -828,7 +769,7 @@ test "LOOK gives the jitter, if there's any and the link is up" {
     ("1", 300_000, "LINK up kbps=704 delay_ms=40 jitter_ms=1"),
     ("1000", 300_000, "LINK up kbps=704 delay_ms=40 jitter_ms=1000"),
   )
-  with_jitter(jitter_ms, () => {
+  with_relay(example, ["--jitter-ms", jitter_ms], () => {
     expect send("planner", "LOOK {at}\n").ends_with("\n{line}\n")
   })
 }
@@ -866,7 +807,7 @@ fn hellos_both_ways(times: [Int]) -> List<List<Int>> {
 }
 
 test "both callers are told the same jittered arrival, whether or not the link is slowed" {
-  with_jitter("30", () => {
+  with_relay(example, ["--jitter-ms", "30"], () => {
     expect hellos_both_ways([160_000, 300_000])[0][..] is [160_042..=160_072, 300_041..=300_071]
   })
 }
@@ -884,7 +825,7 @@ fn count_same(these: [Int], those: [Int]) -> Int {
 }
 
 test "each extra delay is about as likely as any other, and the directions vary separately" {
-  with_jitter("30", () => {
+  with_relay(example, ["--jitter-ms", "30"], () => {
     both = hello_delays()
     for delays in both {
       expect delays.all(delay => 41 <= delay <= 71)
@@ -897,7 +838,7 @@ test "each extra delay is about as likely as any other, and the directions vary 
 }
 
 test "a jitter of 1 ms gives two delays" {
-  with_jitter("1", () => {
+  with_relay(example, ["--jitter-ms", "1"], () => {
     for delays in hello_delays() {
       expect delays.all(delay => 41 <= delay <= 42)
       for ms in [41, 42] { expect delays.count(delay => delay == ms) >= 1400 }
@@ -906,7 +847,7 @@ test "a jitter of 1 ms gives two delays" {
 }
 
 test "a jitter of 0 leaves the link steady" {
-  with_jitter("0", () => {
+  with_relay(example, ["--jitter-ms", "0"], () => {
     expect hello_delays() == List.filled(2, List.filled(3100, 41))
   })
 }
@@ -932,34 +873,15 @@ test "jitter changes no outage, window or daily time" {
   questions = "OUTAGES\nWINDOWS 300000 256 40\nDAILY 300000 256 40 10:00 11:00 +02:00\n"
   var answers = List<Text>()
   for jitter_ms in ["0", "1000"] {
-    with_jitter(jitter_ms, () => answers.push(send("planner", questions)))
+    with_relay(example, ["--jitter-ms", jitter_ms], () => answers.push(send("planner", questions)))
   }
 
   expect answers[0] == answers[1] and answers[0].contains("END windows=3\n")
 }
 
-// For ten minutes, the ship goes from one place to another on heading 0, with one satellite.
-fn with_small_voyage(
-  from: Str = "78,15",
-  to: Str = "78,15",
-  satellite: Str,
-  terrain: Str,
-  flags: [Str] = [],
-  scene: fn(),
-) {
-  (start, end) = ("2027-06-14T08:00:00Z", "2027-06-14T08:10:00Z")
-  with_relay(
-    "time,latitude,longitude,heading\n{start},{from},0\n{end},{to},\n",
-    samples.satellite_table([start, end].map(time => "{time},s,{satellite},40")),
-    `{"antenna_height_m": 24, "min_elevation": 0, "obstructions": []}`,
-    terrain,
-    flags: flags,
-    scene,
-  )
-}
-
 test "the example has five outages along the edge of a cell, as it does just east of it" {
-  with_example(route: example_route.replace(",15.2,", each(",15.16,", ",15.160001,")), () => {
+  route = example.route.replace(",15.2,", each(",15.16,", ",15.160001,"))
+  with_relay(Folder { ..example, route }, () => {
     answer = send("planner", "OUTAGES\n")
     var outages = Map<Text, (Text, Text)>()
     for line in answer.lines() {
@@ -982,7 +904,8 @@ test "the example has five outages along the edge of a cell, as it does just eas
 }
 
 test "2 cm west of that edge, the ship is in the western cell" {
-  with_example(route: example_route.replace(",15.2,", ",15.159999,"), () => {
+  route = example.route.replace(",15.2,", ",15.159999,")
+  with_relay(Folder { ..example, route }, () => {
     expect send("planner", "OUTAGES\n").contains("END outages=5 down_ms=2185000 ")
   })
 }
@@ -1011,19 +934,14 @@ test "a sight line along an edge is in the eastern cell, or the one that's there
     ("900 0", "15", false),
     ("900 0", "14.9", true),
   )
-  with_small_voyage(
-    "78.01,{longitude}",
-    "78.03,{longitude}",
-    "180,5,20000",
-    four_cells(row),
-    () => { expect_land_to_hide_all_or_nothing(is_hidden) },
-  )
+  folder = voyages.small("78.01,{longitude}", "78.03,{longitude}", "180,5,20000", four_cells(row))
+  with_relay(folder, () => expect_land_to_hide_all_or_nothing(is_hidden))
 }
 
 // A great circle that sets out due west bends toward the equator.
 test "a ship on a corner is in the north-eastern cell" {
   azimuth = each(0, 45, 180, 270)
-  with_small_voyage(satellite: "{azimuth},5,20000", terrain: four_cells("900 0"), () => {
+  with_relay(voyages.small(satellite: "{azimuth},5,20000", terrain: four_cells("900 0")), () => {
     expect_land_to_hide_all_or_nothing(azimuth == 270)
   })
 }
@@ -1039,7 +957,7 @@ fn expect_sight(is_grazing: Bool) {
 test "an island that's lower than the antenna slows the link, and open sea doesn't" {
   (elevation, height) = (each("0.1", "1", "1.8", "1.9"), each(20, 0))
   island = "ncols 3\nnrows 1\nxllcorner 14.98\nyllcorner 77.99\ndx 0.03\ndy 0.02\n0 0 {height}"
-  with_small_voyage(satellite: "90,{elevation},704", terrain: island, () => {
+  with_relay(voyages.small(satellite: "90,{elevation},704", terrain: island), () => {
     expect_sight(is_grazing: height > 0 and elevation != "1.9")
   })
 }
@@ -1047,7 +965,7 @@ test "an island that's lower than the antenna slows the link, and open sea doesn
 test "land that's 23 km away slows the link only if it shows above the horizon" {
   height = each(5, 1)
   coast = "ncols 3\nnrows 1\nxllcorner 14\nyllcorner 77\ndx 1\ndy 2\n0 0 {height}"
-  with_small_voyage(satellite: "90,1,704", terrain: coast, () => {
+  with_relay(voyages.small(satellite: "90,1,704", terrain: coast), () => {
     expect_sight(is_grazing: height == 5)
   })
 }
