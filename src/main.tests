@@ -1,13 +1,9 @@
 // These tests run the real main on a simulated network and clock.
 import net
 import random
-import sim
 import tasks
-import server/scenarios {
-  checkpoint, close, send_sigterm, wait, start, udp_connect_to, udp_listen_at, write_bytes,
-}
-import ./samples
-import ./scenes/relay { with_relay }
+import server/scenarios { checkpoint, close, send_sigterm, wait, write_bytes }
+import ./scenes/relay { with_live_relay, with_relay }
 import ./scenes/voyages { Folder, anchorage, example, sample, sample_under }
 
 with scenarios
@@ -409,96 +405,6 @@ test "a shutdown doesn't wait long for a caller that's waiting for its partner" 
   })
 }
 
-const live_flags: [Str] = ["--live-listen", "127.0.0.1:8091", "--live-shore", "127.0.0.1:9000"]
-
-// The connections "ship" and "shore" are UDP sockets on either side of the relay.
-fn with_live_relay(from_ms: Str, satellites: Str = samples.satellites_csv, scene: fn()) {
-  flags = live_flags + ["--live-from", from_ms]
-  with_relay(Folder { ..sample, satellites }, flags, () => {
-    scenarios.udp_listen_at("shore", 9000)
-    scenarios.udp_connect_to("ship", 8091)
-    scene()
-  })
-}
-
-// Sends a datagram unless it's empty, and returns one that arrives within the time limit.
-fn datagram(socket: Str, text: Str, limit: Duration) -> Text {
-  write_bytes(socket, text, limit).bytes().utf8_lossy()
-}
-
-// The scene's own step takes 50 ms to return a datagram that has arrived.
-test "a live datagram crosses in each direction, after the link's delay" {
-  with_live_relay("0", samples.fixed_sky(["far,0,50,80,3000"]), () => {
-    wait(1h)  // The voyage doesn't begin until the ship sends.
-    for (sender, receiver) in [("ship", "shore"), ("shore", "ship")] {
-      sent_at = checkpoint().at
-      expect datagram(sender, "hi", 1s) == ""
-      expect datagram(receiver, "", 5s) == "hi"
-      expect checkpoint().at - sent_at == 3003 + 50
-    }
-  })
-}
-
-test "live datagrams are lost during an outage, and a call at the same times has the same fates" {
-  with_live_relay("17500", () => {
-    since = checkpoint()
-    heard = List.filled_by(16, i => {
-      wait(Duration.from_ms(since.at + 1000 * i - checkpoint().at))
-      _ = datagram("ship", i.zero_pad(2), 200ms)
-      datagram("shore", "", 200ms)
-    })
-
-    expect heard.filter(text => text != "") == ["00", "01", "02", "13", "14", "15"]
-
-    // Each line of the journal is like "ship at=17500 size=2 SENT arrives=17603".
-    journal =
-      since.output().lines().map(line => line.replace("ship at=", "").replace(" size=2 ", ","))
-    script = journal.map(line => "SEND {line.cut(',').0} xx\n").join("")
-    fates = journal.map(line => "{line.cut(',').1 else ""}\n").join("")
-    join_both("replay")
-    expect journal.size == 16 and send("replay-ship", script) == fates
-  })
-}
-
-test "the ship's software is a new caller on a new port, and is answered until the voyage is over" {
-  with_live_relay("95000", () => {
-    _ = datagram("ship", "old", 200ms)
-    expect datagram("shore", "", 10ms) == "old"
-    scenarios.udp_connect_to("restarted", 8091)
-    _ = datagram("restarted", "new", 200ms)
-    expect datagram("shore", "", 10ms) == "new"
-    _ = datagram("shore", "welcome", 10ms)
-    expect datagram("restarted", "", 200ms) == "welcome" and datagram("ship", "", 10ms) == ""
-
-    wait(5s)
-    since = checkpoint()
-    _ = datagram("restarted", "late", 200ms)
-    expect datagram("shore", "", 1s) == ""
-    expect since.output() == "ship at=100000 size=4 LOST voyage_over\n"
-    send_sigterm()
-    expect since.exit_codes() == [0]
-  })
-}
-
-// The link has 704 kbps and a delay of 40 ms. The scene is given the ship's sockets and the
-// shore's.
-fn with_ship_sockets(
-  count: Size,
-  flags: [Str] = [],
-  from_ms: Str = "300000",
-  scene: fn([net.Socket], net.Socket),
-) {
-  with_relay(example, live_flags + ["--live-from", from_ms] + flags, () => {
-    sim.set_max_delay(0ms)
-    ships = List.filled_by(count, _ => {
-      :ok(socket) = Udp.connect("127.0.0.1", 8091) else panic("no route to the relay")
-      socket
-    })
-
-    scene(ships, net.listen_udp("127.0.0.1", 9000))
-  })
-}
-
 fn write(socket: net.Socket, text: Str) { expect Udp.write(socket, text) is :sent }
 
 // Returns each datagram that arrives within the time limit, with its sender.
@@ -522,8 +428,72 @@ fn echo(shore: net.Socket, heard: [(Text, net.Peer)]) {
   for (text, sender) in heard { expect Udp.reply(shore, sender, text) is :sent }
 }
 
+// Waits for one datagram, and returns it with its sender.
+fn next_datagram(socket: net.Socket) -> (Text, net.Peer) {
+  var bytes = List<u8>()
+  :ok(_, sender) = tasks.limit_waits(5s, () => Udp.receive(socket, edit bytes, 1 << 16))
+    else panic("no datagram came")
+  (bytes.utf8_lossy(), sender)
+}
+
+test "a live datagram crosses in each direction, after the link's delay" {
+  with_live_relay(sample_under("far,0,50,80,3000"), from_ms: 0, (ships, shore) => {
+    wait(1h)  // The voyage doesn't begin until the ship sends.
+    sent_at = checkpoint().at
+    write(ships[0], "hi")
+    expect hear(ships[0]).is_empty()
+    heard = next_datagram(shore)
+    expect heard.0 == "hi" and checkpoint().at - sent_at == 3003
+
+    echo(shore, [heard])
+    expect hear(shore).is_empty()
+    expect next_datagram(ships[0]).0 == "hi" and checkpoint().at - sent_at == 2 * 3003
+  })
+}
+
+test "live datagrams are lost during an outage, and a call at the same times has the same fates" {
+  with_live_relay(sample, from_ms: 17_500, (ships, shore) => {
+    since = checkpoint()
+    var heard = List<Text>()
+    for i in 0..16 {
+      write(ships[0], i.zero_pad(2))
+      heard.append(hear(shore, 400ms).map(((text, _)) => text))
+      _ = tasks.sleep(600ms)
+    }
+
+    expect heard == ["00", "01", "02", "13", "14", "15"]
+
+    // Each line of the journal is like "ship at=17500 size=2 SENT arrives=17603".
+    journal =
+      since.output().lines().map(line => line.replace("ship at=", "").replace(" size=2 ", ","))
+    script = journal.map(line => "SEND {line.cut(',').0} xx\n").join("")
+    fates = journal.map(line => "{line.cut(',').1 else ""}\n").join("")
+    join_both("replay")
+    expect journal.size == 16 and send("replay-ship", script) == fates
+  })
+}
+
+test "the ship's software is a new caller on a new port, and is answered until the voyage is over" {
+  with_live_relay(sample, from_ms: 95_000, sockets: 2, (ships, shore) => {
+    write(ships[0], "old")
+    expect hear(shore, 200ms)[..] is [("old", _)]
+    write(ships[1], "new")
+    [("new", restarted)] = hear(shore, 200ms)[..] else panic("the shore didn't hear the new port")
+    expect Udp.reply(shore, restarted, "welcome") is :sent
+    expect texts_heard(ships, 200ms) == [[], ["welcome"]]
+
+    wait(5s)
+    since = checkpoint()
+    write(ships[1], "late")
+    expect hear(shore, 2s).is_empty()
+    expect since.output() == "ship at=100000 size=4 LOST voyage_over\n"
+    send_sigterm()
+    expect since.exit_codes() == [0]
+  })
+}
+
 test "each ship socket is a sender of its own, and gets its own replies" {
-  with_ship_sockets(2, (ships, shore) => {
+  with_live_relay(sockets: 2, (ships, shore) => {
     for (i, text) in [(0, "a1"), (1, "b1"), (0, "a2")] { write(ships[i], text) }
     heard = hear(shore)
     echo(shore, heard)
@@ -533,7 +503,7 @@ test "each ship socket is a sender of its own, and gets its own replies" {
 }
 
 test "a stranger's datagram doesn't draw a reply away" {
-  with_ship_sockets(2, (ships, shore) => {
+  with_live_relay(sockets: 2, (ships, shore) => {
     write(ships[0], "hello")
     [("hello", caller)] = hear(shore)[..] else panic("the shore didn't hear the caller")
     write(ships[1], "x")
@@ -544,7 +514,7 @@ test "a stranger's datagram doesn't draw a reply away" {
 }
 
 test "a ship address is still remembered after fifty minutes of silence" {
-  with_ship_sockets(1, (ships, shore) => {
+  with_live_relay((ships, shore) => {
     write(ships[0], "hello")
     heard = hear(shore)
     wait(50m)
@@ -555,7 +525,7 @@ test "a ship address is still remembered after fifty minutes of silence" {
 
 test "the ship's sockets share one link" {
   sockets = each(1, 4)
-  with_ship_sockets(sockets, (ships, _) => {
+  with_live_relay(sockets: sockets, (ships, _) => {
     since = checkpoint()
     for i in 0..4 {
       write(ships[i % sockets], "x".repeat(60_000))
@@ -571,11 +541,12 @@ test "the ship's sockets share one link" {
   })
 }
 
-test "seventy sockets all reach the shore, and get their replies" {
-  with_ship_sockets(70, (ships, shore) => {
+// The relay's socket holds 256 datagrams, and would lose the rest of a larger burst.
+test "a burst from many sockets reaches the shore in order, and each gets its reply" {
+  with_live_relay(sockets: 200, (ships, shore) => {
     for i, socket in ships { write(socket, "{i}") }
     heard = hear(shore)
-    expect heard.map(((text, _)) => text) == List.filled_by(70, i => "{i}")
+    expect heard.map(((text, _)) => text) == List.filled_by(ships.size, i => "{i}")
     echo(shore, heard)
     for i, texts in texts_heard(ships) { expect texts == ["{i}"] }
   })
@@ -594,7 +565,8 @@ fn serve_echoes(shore: net.Socket, limit: Duration) {
 
 test "up to 500 sockets that send in turn get every reply, with the most jitter" {
   count = each(100, 500)
-  with_ship_sockets(count, ["--jitter-ms", "1000"], "420000", (ships, shore) => {
+  flags: [Str] = ["--jitter-ms", "1000"]
+  with_live_relay(from_ms: 420_000, sockets: count, flags: flags, (ships, shore) => {
     (_, _, heard) = tasks.all(
       () => serve_echoes(shore, 11s),
       () => for i in 0..8000 {
@@ -618,7 +590,7 @@ const crowd_warning = "warning: over 500 ship addresses within a second; replies
 test "the latest 500 sockets get late replies, and forgetting one within a second warns once" {
   (count, gap, expected_warnings) =
     each((500, 1ms, 0), (501, 1ms, 1), (600, 1ms, 1), (600, 2ms, 0), (600, 5ms, 0))
-  with_ship_sockets(count, from_ms: "420000", (ships, shore) => {
+  with_live_relay(from_ms: 420_000, sockets: count, (ships, shore) => {
     (_, heard) = tasks.all(
       () => for socket in ships {
         write(socket, "x")
@@ -639,7 +611,7 @@ test "the latest 500 sockets get late replies, and forgetting one within a secon
 }
 
 test "the warning's second counts from an address's latest datagram, and not its first" {
-  with_ship_sockets(501, (ships, _) => {
+  with_live_relay(sockets: 501, (ships, _) => {
     write(ships[0], "x")
     wait(5s)
     for socket in ships {
@@ -853,7 +825,7 @@ test "a jitter of 0 leaves the link steady" {
 }
 
 test "live datagrams jitter just as a call's packets do" {
-  with_ship_sockets(1, ["--jitter-ms", "30"], (ships, shore) => {
+  with_live_relay(flags: ["--jitter-ms", "30"], (ships, shore) => {
     since = checkpoint()
     for _ in 0..50 {
       write(ships[0], "hello")

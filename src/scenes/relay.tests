@@ -1,4 +1,6 @@
 // Starts the real main on a simulated network and clock, for the scenes in this folder.
+import net
+import sim
 import server/scenarios
 import ../main
 import ./voyages { Folder }
@@ -22,4 +24,25 @@ pub fn with_relay(
     ],
     scene,
   )
+}
+
+// The scene is given so many UDP sockets on the ship, and the one on shore.
+pub fn with_live_relay(
+  folder: Folder = voyages.example,
+  from_ms: Int = 300_000,
+  sockets: Size = 1,
+  flags: [Str] = [],
+  scene: fn([net.Socket], net.Socket),
+) {
+  ends: [Str] = ["--live-listen", "127.0.0.1:8091", "--live-shore", "127.0.0.1:9000"]
+  from = "{from_ms}"
+  with_relay(folder, ends + ["--live-from", from] + flags, () => {
+    sim.set_max_delay(0ms)
+    ships = List.filled_by(sockets, _ => {
+      :ok(socket) = Udp.connect("127.0.0.1", 8091) else panic("no route to the relay")
+      socket
+    })
+
+    scene(ships, net.listen_udp("127.0.0.1", 9000))
+  })
 }
