@@ -46,3 +46,8 @@ pub fn with_live_relay(
     scene(ships, net.listen_udp("127.0.0.1", 9000))
   })
 }
+
+// Returns the warnings that the relay has written to standard error since it was started.
+pub fn warnings() -> List<Text> {
+  scenarios.Checkpoint {}.log_lines().filter(line => line.contains("warning"))
+}
