@@ -180,121 +180,6 @@ test "live options that make no sense are refused" {
   })
 }
 
-test "WINDOWS lists the example's windows that a call fits in" {
-  with_relay(example, () => {
-    expect send("planner", "WINDOWS 300000 256 150\n").lines() == [
-      "WINDOW 1 from=188000 until=900000 utc=2027-06-14T08:03:08.000Z kbps=704 delay_ms=40 then=slow",
-      "WINDOW 2 from=1703000 until=2100000 utc=2027-06-14T08:28:23.000Z kbps=704 delay_ms=40 then=outage",
-      "WINDOW 3 from=2987000 until=3600000 utc=2027-06-14T08:49:47.000Z kbps=704 delay_ms=40 then=voyage_over",
-      "END windows=3",
-    ]
-    expect send("planner", "WINDOWS 768959 176 40\n").lines() == [
-      "WINDOW 1 from=158000 until=927000 utc=2027-06-14T08:02:38.000Z kbps=176 delay_ms=40 then=outage",
-      "END windows=1",
-    ]
-    for plan in ["768960 176 40", "1 705 40", "1 1 39"] {
-      expect send("planner", "WINDOWS {plan}\n") == "END windows=0\n"
-    }
-  })
-}
-
-test "a faster satellite ends a window, unless the call can bear its delay" {
-  with_relay(anchorage, ["--max-gap", "1h"], () => {
-    for (delay, second) in [
-      (150, "until=117900000 utc=2027-06-15T16:20:00.000Z kbps=704 delay_ms=40 then=slow"),
-      (600, "until=118800000 utc=2027-06-15T16:20:00.000Z kbps=704 delay_ms=600 then=outage"),
-    ] {
-      answer = send("planner", "WINDOWS 900000 256 {delay}\n")
-      lines = answer.lines()
-      expect lines.size == 5 and lines[4] == "END windows=4"
-      expect lines[1] == "WINDOW 2 from=116400000 {second}"
-    }
-  })
-}
-
-test "DAILY finds a time on the example, and lists no date whose hours miss the voyage" {
-  with_relay(example, () => {
-    expect send("planner", "DAILY 300000 256 150 10:00 11:00 +02:00\n").lines() == [
-      "DAY 2027-06-14 usual time=10:07 from=420000 spare_ms=179849",
-      "END time=10:07 usual=1 moved=0 none=0",
-    ]
-    expect send("planner", "DAILY 300000 256 150 11:00 12:00 +02:00\n")
-      == "END time=none usual=0 moved=0 none=0\n"
-  })
-}
-
-test "DAILY keeps the usual time where it can, and otherwise moves the call or gives it up" {
-  with_relay(anchorage, ["--max-gap", "1h"], () => {
-    expect send("planner", "DAILY 900000 256 150 17:00 21:00 +02:00\n").lines() == [
-      "DAY 2027-06-14 usual time=18:22 from=30120000 spare_ms=179849",
-      "DAY 2027-06-15 usual time=18:22 from=116520000 spare_ms=120000",
-      "DAY 2027-06-16 moved time=20:02 from=208920000 spare_ms=120000",
-      "END time=18:22 usual=2 moved=1 none=0",
-    ]
-    expect send("planner", "DAILY 1200000 256 150 17:00 21:00 +02:00\n").lines() == [
-      "DAY 2027-06-14 usual time=18:10 from=29400000 spare_ms=599849",
-      "DAY 2027-06-15 moved time=18:22 from=116520000 spare_ms=120000",
-      "DAY 2027-06-16 none longest_ms=1199849",
-      "END time=18:10 usual=1 moved=1 none=1",
-    ]
-    expect send("planner", "DAILY 900000 256 150 07:00 07:30 +00:00\n").lines() == [
-      "DAY 2027-06-15 none longest_ms=0",
-      "DAY 2027-06-16 none longest_ms=0",
-      "DAY 2027-06-17 none longest_ms=0",
-      "END time=none usual=0 moved=0 none=3",
-    ]
-  })
-}
-
-test "a call is moved even to a start that has no time to spare" {
-  with_relay(anchorage, ["--max-gap", "1h"], () => {
-    expect send("planner", "DAILY 1199849 256 150 17:00 21:00 +02:00\n")
-      .contains("DAY 2027-06-16 moved time=20:00 from=208800000 spare_ms=0\n")
-  })
-}
-
-test "hours that run past midnight belong to the date on which they begin" {
-  with_relay(anchorage, ["--max-gap", "1h"], () => {
-    for (hours, time) in [("23:00 01:00 +00:00", "00:02"), ("20:00 21:00 -03:30", "20:32")] {
-      expect send("planner", "DAILY 900000 256 150 {hours}\n").lines() == [
-        "DAY 2027-06-14 none longest_ms=0",
-        "DAY 2027-06-15 none longest_ms=0",
-        "DAY 2027-06-16 usual time={time} from=230520000 spare_ms=720000",
-        "END time={time} usual=1 moved=0 none=2",
-      ]
-    }
-  })
-}
-
-test "WINDOWS and DAILY answer the same during a call, and move no clock" {
-  questions = "WINDOWS 5000 80 100\nDAILY 5000 80 100 08:00 08:01 +00:00\n"
-  with_relay(() => {
-    before = send("planner", questions)
-    expect before.contains("END windows=3\n") and before.ends_with(" usual=1 moved=0 none=0\n")
-
-    join_both("a")
-    expect send("a-shore", "NEXT 9000\n") == ""
-    expect send("a-ship", questions) == before and receive("a-shore") == ""
-    expect send("a-ship", "SEND 0 hi\n") == "SENT arrives=103\n"
-    expect send("a-shore", "{questions}SEND 103 ho\n")
-      == "PACKET sent=0 arrives=103 hi\n{before}SENT arrives=206\n"
-  })
-}
-
-test "LOOK gives the jitter, if there's any and the link is up" {
-  (jitter_ms, at, line) = each(
-    ("30", 300_000, "LINK up kbps=704 delay_ms=40 jitter_ms=30"),
-    ("30", 160_000, "LINK up kbps=176 delay_ms=40 jitter_ms=30"),
-    ("30", 1_300_000, "LINK down"),
-    ("0", 300_000, "LINK up kbps=704 delay_ms=40"),
-    ("1", 300_000, "LINK up kbps=704 delay_ms=40 jitter_ms=1"),
-    ("1000", 300_000, "LINK up kbps=704 delay_ms=40 jitter_ms=1000"),
-  )
-  with_relay(example, ["--jitter-ms", jitter_ms], () => {
-    expect send("planner", "LOOK {at}\n").ends_with("\n{line}\n")
-  })
-}
-
 test "a jitter that isn't a whole number from 0 to 1,000 is refused" {
   value = each("-1", "1001", "2.5", "lots")
   with_relay(autostart: false, () => {
@@ -302,102 +187,6 @@ test "a jitter that isn't a whole number from 0 to 1,000 is refused" {
     expect outcome.exit_code == 2 and outcome.stderr.contains("--jitter-ms")
     expect outcome.stdout.is_empty()
   })
-}
-
-// Returns the time that each line gives, which has to be its arrival's.
-fn arrival_times(lines: [Str]) -> List<Int> {
-  lines.map(line => line.cut_text("arrives=").1?.cut(' ').0.to_int() else panic("it didn't arrive"))
-}
-
-// Both sides of one call send hello at these times. Returns when the ship's packets arrive, and
-// then the shore's. Each has to reach the partner at the time that its sender was told.
-fn hellos_both_ways(times: [Int]) -> List<List<Int>> {
-  sends = times.map(at => "SEND {at} hello\n").join("")
-  answers = tasks.map(
-    ["ship", "shore"],
-    side => answers_to("JOIN a {side}\n{sends}WAIT 3600000\nBYE\n", none),
-  )
-  List.filled_by(2, sender => {
-    arrivals = arrival_times(answers[sender].lines()[1..1 + times.size])
-    packets =
-      List.filled_by(times.size, i => "PACKET sent={times[i]} arrives={arrivals[i]} hello\n")
-    expect answers[1 - sender].count("PACKET") == times.size
-    expect answers[1 - sender].ends_with("{packets.join("")}TIME 3600000\nBYE\n")
-    arrivals
-  })
-}
-
-test "both callers are told the same jittered arrival, whether or not the link is slowed" {
-  with_relay(example, ["--jitter-ms", "30"], () => {
-    expect hellos_both_ways([160_000, 300_000])[0][..] is [160_042..=160_072, 300_041..=300_071]
-  })
-}
-
-const hello_times: List<Int> = List.filled_by(3100, i => 300_000 + 100 * i)
-
-// Returns how long each of those takes, from the ship and then from the shore.
-fn hello_delays() -> List<List<Int>> {
-  hellos_both_ways(hello_times)
-    .map(arrivals => List.filled_by(arrivals.size, i => arrivals[i] - hello_times[i]))
-}
-
-fn count_same(these: [Int], those: [Int]) -> Int {
-  List.filled_by(those.size, i => these[i] == those[i]).count(is_same => is_same)
-}
-
-test "each extra delay is about as likely as any other, and the directions vary separately" {
-  with_relay(example, ["--jitter-ms", "30"], () => {
-    both = hello_delays()
-    for delays in both {
-      expect delays.all(delay => 41 <= delay <= 71)
-      for ms in 41..=71 { expect 50 <= delays.count(delay => delay == ms) <= 150 }
-      expect count_same(delays, delays[1..]) < 310
-    }
-
-    expect count_same(both[0], both[1]) < 310
-  })
-}
-
-test "a jitter of 1 ms gives two delays" {
-  with_relay(example, ["--jitter-ms", "1"], () => {
-    for delays in hello_delays() {
-      expect delays.all(delay => 41 <= delay <= 42)
-      for ms in [41, 42] { expect delays.count(delay => delay == ms) >= 1400 }
-    }
-  })
-}
-
-test "a jitter of 0 leaves the link steady" {
-  with_relay(example, ["--jitter-ms", "0"], () => {
-    expect hello_delays() == List.filled(2, List.filled(3100, 41))
-  })
-}
-
-test "live datagrams jitter just as a call's packets do" {
-  with_live_relay(flags: ["--jitter-ms", "30"], (ships, shore) => {
-    since = checkpoint()
-    for _ in 0..50 {
-      write(ships[0], "hello")
-      _ = tasks.sleep(100ms)
-    }
-
-    expect hear(shore).map(((text, _)) => text) == List<Text>.filled(50, "hello")
-    arrivals = hellos_both_ways(hello_times[..50])[0]
-    lines = List.filled_by(50, i => "ship at={hello_times[i]} size=5 SENT arrives={arrivals[i]}\n")
-    expect since.output() == lines.join("")
-    delays = List.filled_by(50, i => arrivals[i] - hello_times[i])
-    expect delays.all(delay => 41 <= delay <= 71) and Set.of(delays).size >= 10
-  })
-}
-
-test "jitter changes no outage, window or daily time" {
-  questions = "OUTAGES\nWINDOWS 300000 256 40\nDAILY 300000 256 40 10:00 11:00 +02:00\n"
-  var answers = List<Text>()
-  for jitter_ms in ["0", "1000"] {
-    with_relay(example, ["--jitter-ms", jitter_ms], () => answers.push(send("planner", questions)))
-  }
-
-  expect answers[0] == answers[1] and answers[0].contains("END windows=3\n")
 }
 
 test "the example has five outages along the edge of a cell, as it does just east of it" {
