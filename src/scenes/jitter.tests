@@ -100,6 +100,22 @@ test "a jitter of 0 leaves the link steady" {
   })
 }
 
+// A planner's saved run has to repeat, so neither the draws nor the spreading may change.
+test "a heavy call with the most jitter gets the arrival times that it always has" {
+  payload = "x".repeat(16_000)
+  sends = List.filled_by(800, i => "SEND {10 * i} {payload}\n").join("")
+  with_relay(voyages.small(), ["--jitter-ms", "1000"], () => {
+    [ship, shore] = tasks.map(["ship", "shore"], side => {
+      answers = answers_to("JOIN a {side}\n{sends}WAIT 9000\nBYE\n", none)
+      expect answers.count("PACKET") == 800
+      arrival_times(answers.lines()[1..801])
+    })[..] else panic("a call has two sides")
+
+    expect ship[..] is [648, 1032, 1032, .., 8958] and ship.sum() == 3_970_321
+    expect shore[..] is [750, 750, 831, .., 8955] and shore.sum() == 3_984_767
+  })
+}
+
 test "live datagrams jitter just as a call's packets do" {
   with_live_relay(flags: ["--jitter-ms", "30"], (ships, shore) => {
     since = checkpoint()

@@ -1,8 +1,8 @@
 // LOOK and OUTAGES.
 import server/scenarios
 import ./clients { send }
-import ./relay { with_relay }
-import ./voyages { Folder, sample }
+import ./relay { warnings, with_relay }
+import ./voyages { Folder, example, sample }
 
 with scenarios
 
@@ -39,5 +39,25 @@ test "the parts of an unbroken outage share a number" {
     expect cliff.starts_with("OUTAGE 1 from=20000 until=30000 ")
     expect funnel.starts_with("OUTAGE 1 from=30000 until=70000 ")
     expect end == "END outages=1 down_ms=50000 voyage_ms=100000"
+  })
+}
+
+test "a table with hourly rows, or the wrong year, gives one outage and no warning" {
+  hourly = voyages.small(until: "09:00:00")
+  last_year = Folder { ..example, satellites: example.satellites.replace("2027", "2026") }
+  for (folder, place) in [(hourly, "78.00000,15.00000"), (last_year, "78.00200,15.20000")] {
+    with_relay(folder, () => {
+      expect warnings().is_empty()
+      expect send("planner", "OUTAGES\n").lines() == [
+        "OUTAGE 1 from=0 until=3600000 utc=2027-06-14T08:00:00.000Z at={place} cause=no_satellite",
+        "END outages=1 down_ms=3600000 voyage_ms=3600000",
+      ]
+    })
+  }
+}
+
+test "hourly rows are used if --max-gap allows them" {
+  with_relay(voyages.small(until: "09:00:00"), ["--max-gap", "1h"], () => {
+    expect send("planner", "OUTAGES\n") == "END outages=0 down_ms=0 voyage_ms=3600000\n"
   })
 }

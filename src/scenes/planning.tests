@@ -24,6 +24,23 @@ test "WINDOWS lists the example's windows that a call fits in" {
   })
 }
 
+test "a voyage ends with its last whole second, for a plan and for the call" {
+  with_relay(voyages.small(until: "08:09:59.900"), () => {
+    expect send("planner", "OUTAGES\n") == "END outages=0 down_ms=0 voyage_ms=599000\n"
+    expect send("planner", "WINDOWS 598959 1 40\n").lines() == [
+      "WINDOW 1 from=0 until=599000 utc=2027-06-14T08:00:00.000Z kbps=20000 delay_ms=40 then=voyage_over",
+      "END windows=1",
+    ]
+    expect send("planner", "WINDOWS 598960 1 40\n") == "END windows=0\n"
+    expect send("planner", "LOOK 598999\n").ends_with("\nLINK up kbps=20000 delay_ms=40\n")
+    expect send("planner", "LOOK 599000\n").starts_with("ERROR bad_time: ")
+
+    _ = send("shore", "JOIN a shore\n")
+    expect send("ship", "JOIN a ship\nSEND 598958 x\nSEND 598959 x\n")
+      == "READY voyage_ms=599000\nSENT arrives=598999\nLOST voyage_over\n"
+  })
+}
+
 test "a faster satellite ends a window, unless the call can bear its delay" {
   with_relay(anchorage, ["--max-gap", "1h"], () => {
     for (delay, second) in [

@@ -52,13 +52,21 @@ pub const anchorage: Folder = Folder {
   ]),
 }
 
-// For ten minutes, the ship goes from one place to another on heading 0. Its one satellite has this
-// azimuth, elevation and rate.
-pub fn small(from: Str = "78,15", to: Str = "78,15", satellite: Str, terrain: Str) -> Folder {
-  (start, end) = ("2027-06-14T08:00:00Z", "2027-06-14T08:10:00Z")
+const open_sea = "ncols 1\nnrows 1\nxllcorner 10\nyllcorner 73\ncellsize 10\n0\n"
+
+// From 08:00 to `until`, the ship goes from one place to another on heading 0. Its one satellite
+// has this azimuth, elevation and rate, in a row at either end.
+pub fn small(
+  from: Str = "78,15",
+  to: Str = "78,15",
+  satellite: Str = "90,50,20000",
+  terrain: Str = open_sea,
+  until: Str = "08:10:00",
+) -> Folder {
+  (start, end) = ("2027-06-14T08:00:00Z", "2027-06-14T{until}Z")
   Folder {
     route: "time,latitude,longitude,heading\n{start},{from},0\n{end},{to},\n",
-    satellites: samples.satellite_table([start, end].map(time => "{time},s,{satellite},40")),
+    satellites: samples.satellite_table(["{start},s,{satellite},40", "{end},s,{satellite},40"]),
     ship: `{"antenna_height_m": 24, "min_elevation": 0, "obstructions": []}`,
     terrain,
   }
