@@ -1,50 +1,10 @@
 #!/usr/bin/env python3
 """Tries the built relay on real sockets, with the example voyage and the largest inputs."""
-import contextlib, os, pathlib, random, shutil, socket, subprocess, threading, time
+import contextlib, os, pathlib, random, socket, subprocess, threading, time
+from harness import EXAMPLE, HOST, PORT, fields, play, relay, write_voyage
 
-PORT = int(os.environ["PORT"])
-EXAMPLE = pathlib.Path(__file__).resolve().parent.parent / "example" / "fjord"
 LARGEST = 65507
 LIVE = ["--live-listen", f"127.0.0.1:{PORT + 1}", "--live-shore", f"127.0.0.1:{PORT + 2}"]
-
-
-@contextlib.contextmanager
-def relay(voyage, *flags, stderr=None):
-    command = [os.environ["PROGRAM"], "--voyage", voyage, "--listen", f"127.0.0.1:{PORT}", *flags]
-    process = subprocess.Popen(command, stdout=subprocess.PIPE, stderr=stderr, text=True)
-    try:
-        assert process.stdout.readline().startswith("listening on")
-        yield process
-        process.terminate()
-        assert process.wait(20) == 0
-    finally:
-        process.kill()
-
-
-def play(*scripts):
-    """Sends each script on its own connection, all at once, and returns the lines that each gets."""
-    answers = [None] * len(scripts)
-
-    def write(connection, script):
-        with contextlib.suppress(OSError):  # The relay may refuse a script part of the way through.
-            connection.sendall(script.encode())
-            connection.shutdown(socket.SHUT_WR)
-
-    def call(i):
-        with socket.create_connection(("127.0.0.1", PORT), timeout=60) as connection:
-            threading.Thread(target=write, args=(connection, scripts[i]), daemon=True).start()
-            answers[i] = connection.makefile().read().splitlines()
-
-    callers = [threading.Thread(target=call, args=(i,)) for i in range(len(scripts))]
-    for caller in callers:
-        caller.start()
-    for caller in callers:
-        caller.join()
-    return answers
-
-
-def fields(line):
-    return dict(word.split("=") for word in line.split() if "=" in word)
 
 
 def full_relay_on_the_example():
@@ -68,18 +28,11 @@ def full_relay_on_the_example():
 
 
 def longest_voyage_and_largest_packets():
-    voyage = pathlib.Path("long")
-    voyage.mkdir()
     first, last = "2027-01-01T00:00:00Z", "2027-04-11T00:00:00Z"
-    (voyage / "route.csv").write_text(
-        f"time,latitude,longitude,heading\n{first},60,0,\n{last},70,0,\n"
+    voyage = write_voyage(
+        route=[f"{first},60,0,", f"{last},70,0,"],
+        satellites=[f"{at},a,90,60,1000000,1" for at in (first, last)],
     )
-    (voyage / "satellites.csv").write_text(
-        "time,satellite,azimuth,elevation,kbps,delay_ms\n"
-        f"{first},a,90,60,1000000,1\n{last},a,90,60,1000000,1\n"
-    )
-    for name in ("ship.json", "terrain.asc"):
-        (voyage / name).write_bytes((EXAMPLE / name).read_bytes())
 
     # That's 26 MB, which is more than an inbox holds.
     payload = "x" * LARGEST
@@ -137,7 +90,7 @@ def script_sent_before_any_reading():
     lines = [f"SEND {at} {'x' * 240}\n" for at in range(0, 3_600_000, 14)]
     script = f"JOIN a ship\n{''.join(lines)}BYE\n"
     assert 62 << 20 < len(script) <= 64 << 20
-    with relay(EXAMPLE), socket.create_connection(("127.0.0.1", PORT), timeout=30) as ship:
+    with relay(EXAMPLE), socket.create_connection((HOST, PORT), timeout=30) as ship:
         heard = []
         listen = "JOIN a shore\nWAIT 3600000\nBYE\n"
         shore = threading.Thread(target=lambda: heard.extend(play(listen)[0]))
@@ -266,13 +219,8 @@ def crowds_of_ship_sockets():
 
 
 def fast_voyage():
-    voyage = pathlib.Path("fast")
-    shutil.copytree(EXAMPLE, voyage, dirs_exist_ok=True)
-    (voyage / "satellites.csv").write_text(
-        "time,satellite,azimuth,elevation,kbps,delay_ms\n"
-        "2027-06-14T08:00:00Z,a,90,80,1000000,1\n2027-06-14T08:10:00Z,a,90,80,1000000,1\n"
-    )
-    return voyage
+    times = "2027-06-14T08:00:00Z", "2027-06-14T08:10:00Z"
+    return write_voyage(satellites=[f"{at},a,90,80,1000000,1" for at in times])
 
 
 def more_ship_addresses_than_ports():

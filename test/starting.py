@@ -4,23 +4,16 @@
 Each drawn voyage is compared with itself over open sea. It counts
 the processor's time, so that a slow or busy machine makes no difference.
 """
-import os, pathlib, random, subprocess
+import os, random
+from harness import BARE_SHIP, relay, write_voyage
 
 FIRST, LAST = "2027-06-14T08:00:00Z", "2027-06-17T08:00:00Z"
-VOYAGE = pathlib.Path("voyage")
 
 
-def seconds_to_listen(files):
-    VOYAGE.mkdir(exist_ok=True)
-    for name, text in files.items():
-        (VOYAGE / name).write_text(text)
-
-    flags = ["--voyage", VOYAGE, "--listen", f"127.0.0.1:{os.environ['PORT']}", "--max-gap", "100d"]
+def seconds_to_listen(voyage):
     before = os.times()
-    with subprocess.Popen([os.environ["PROGRAM"], *flags], stdout=subprocess.PIPE) as relay:
-        line = relay.stdout.readline()
-        relay.kill()
-    assert line.startswith(b"listening on")
+    with relay(voyage, "--max-gap", "100d"):
+        pass
     return os.times().children_user - before.children_user
 
 
@@ -42,16 +35,12 @@ for _ in range(10):
     side, peak = rng.randrange(4), rng.choice((1700, 8000))
     is_mountain = lambda column, row: (row == 0, column == 0, row == 4, column == 4)[side]
     azimuth, elevation = (90 * side + rng.randrange(-70, 70)) % 360, rng.choice((0.5, 2, 3, 5))
-    files = {
-        "route.csv": "time,latitude,longitude,heading\n"
-        f"{FIRST},{south + 1},15,0\n{LAST},{south + 1.05},15.05,\n",
-        "ship.json": '{"antenna_height_m": 24, "min_elevation": 0, "obstructions": []}',
-        "satellites.csv": "time,satellite,azimuth,elevation,kbps,delay_ms\n"
-        + "".join(f"{at},s,{azimuth},{elevation},704,40\n" for at in (FIRST, LAST)),
-    }
+    route = [f"{FIRST},{south + 1},15,0", f"{LAST},{south + 1.05},15.05,"]
+    satellites = [f"{at},s,{azimuth},{elevation},704,40" for at in (FIRST, LAST)]
 
-    at_sea = seconds_to_listen({**files, "terrain.asc": terrain(south, cells, lambda *_: 0)})
+    sea = terrain(south, cells, lambda *_: 0)
     land = terrain(south, cells, lambda *cell: peak if is_mountain(*cell) else flat)
-    by_land = seconds_to_listen({**files, "terrain.asc": land})
+    at_sea = seconds_to_listen(write_voyage(route, satellites, BARE_SHIP, sea))
+    by_land = seconds_to_listen(write_voyage(route, satellites, BARE_SHIP, land))
     print(f"{cells} cells, {peak} m, elevation {elevation}: {at_sea:.2f} s and {by_land:.2f} s")
     assert by_land < 12 * max(at_sea, 0.05)
