@@ -1,11 +1,13 @@
 """Writes voyages, runs the built relay and talks to it, for the scripts here and in slow/."""
-import contextlib, json, os, pathlib, shutil, socket, subprocess, tempfile, threading
+import contextlib, json, os, pathlib, shutil, socket, struct, subprocess, tempfile, threading
 
 PROJECT = pathlib.Path(__file__).resolve().parent.parent
 EXAMPLE = PROJECT / "example" / "fjord"
 PROGRAM = os.environ.get("PROGRAM", PROJECT / "tmp" / "main")
 HOST, PORT = "127.0.0.1", int(os.environ.get("PORT", 7400))
+LIVE_LISTEN, LIVE_SHORE = (HOST, PORT + 1), (HOST, PORT + 2)
 
+LARGEST = 65507  # bytes in a payload
 BARE_SHIP = {"antenna_height_m": 24, "min_elevation": 0, "obstructions": []}
 
 _scratch = tempfile.TemporaryDirectory()
@@ -48,6 +50,27 @@ def relay(voyage, *flags, stderr=None):
             assert process.wait(20) == 0
         finally:
             process.kill()
+
+
+def udp_socket():
+    """A read fails after 20 s. With `settimeout`, one with MSG_DONTWAIT would wait that long too."""
+    opened = socket.socket(type=socket.SOCK_DGRAM)
+    opened.setsockopt(socket.SOL_SOCKET, socket.SO_RCVTIMEO, struct.pack("ll", 20, 0))
+    return opened
+
+
+@contextlib.contextmanager
+def live_relay(voyage, from_ms, *flags, sockets=1, stderr=None):
+    """Yields the process, a list of so many UDP sockets on the ship, and the one on shore."""
+    ends = "--live-listen", "%s:%d" % LIVE_LISTEN, "--live-shore", "%s:%d" % LIVE_SHORE
+    flags = *ends, "--live-from", str(from_ms), *flags
+    with contextlib.ExitStack() as stack:
+        shore, *ships = (stack.enter_context(udp_socket()) for _ in range(1 + sockets))
+        shore.bind(LIVE_SHORE)
+        process = stack.enter_context(relay(voyage, *flags, stderr=stderr))
+        for ship in ships:
+            ship.connect(LIVE_LISTEN)
+        yield process, ships, shore
 
 
 def play(*scripts):
