@@ -3,25 +3,12 @@
 
 It needs an idle machine, so the gate doesn't run it. Run `stet build`, and then this.
 """
-import contextlib, multiprocessing, os, pathlib, selectors, socket, subprocess, tempfile, time
+import contextlib, multiprocessing, pathlib, selectors, socket, subprocess, sys, tempfile, time
 
-PROJECT = pathlib.Path(__file__).resolve().parent.parent
-PROGRAM = os.environ.get("PROGRAM", PROJECT / "tmp" / "main")
-PORT = int(os.environ.get("PORT", 7400))
+sys.path.append(str(pathlib.Path(__file__).resolve().parent.parent / "test"))
+from harness import EXAMPLE, fields, live_relay, play, small_voyage
+
 SECONDS = 8
-
-
-def small_voyage(folder, kbps):
-    first, last = "2027-06-14T08:00:00Z", "2027-06-14T08:10:00Z"
-    for name, text in {
-        "route.csv": f"time,latitude,longitude,heading\n{first},78,15,0\n{last},78,15,\n",
-        "ship.json": '{"antenna_height_m": 24, "min_elevation": 0, "obstructions": []}',
-        "satellites.csv": "time,satellite,azimuth,elevation,kbps,delay_ms\n"
-        f"{first},s,90,50,{kbps},40\n{last},s,90,50,{kbps},40\n",
-        "terrain.asc": "ncols 1\nnrows 1\nxllcorner 10\nyllcorner 73\ncellsize 10\n0\n",
-    }.items():
-        (folder / name).write_text(text)
-    return folder
 
 
 def echo(shore):
@@ -41,7 +28,7 @@ def exchange(ships, size, per_second):
         while (now := time.monotonic() - start) < SECONDS + 2.5:
             if sent < count and now >= sent / per_second:
                 payload = (b"%08d" % sent).rjust(size)
-                ships[sent % len(ships)].sendto(payload, ("127.0.0.1", PORT + 1))
+                ships[sent % len(ships)].send(payload)
                 sent += 1
             for key, _ in selector.select(0):
                 number = int(key.fileobj.recv(1 << 16)[-8:])
@@ -52,33 +39,25 @@ def exchange(ships, size, per_second):
 def scripted_arrivals(side, packets):
     sends = "".join(f"SEND {each['at']} {'x' * each['size']}\n" for each in packets)
     other = "shore" if side == "ship" else "ship"
-    with contextlib.ExitStack() as stack:
-        sender, receiver = (
-            stack.enter_context(socket.create_connection(("127.0.0.1", PORT), 20)) for _ in range(2)
-        )
-        receiver.sendall(f"JOIN {side} {other}\nBYE\n".encode())
-        sender.sendall(f"JOIN {side} {side}\n{sends}BYE\n".encode())
-        return [int(line.split("=")[1]) for line in sender.makefile() if line.startswith("SENT")]
+    answers, _ = play(f"JOIN {side} {side}\n{sends}BYE\n", f"JOIN {side} {other}\nBYE\n")
+    return [int(fields(line)["arrives"]) for line in answers if line.startswith("SENT")]
 
 
 def promised_call(voyage, start_ms, sockets, size, per_second):
     with contextlib.ExitStack() as stack:
-        shore, *ships = (
-            stack.enter_context(socket.socket(type=socket.SOCK_DGRAM)) for _ in range(1 + sockets)
+        out, err = (stack.enter_context(tempfile.NamedTemporaryFile("r")) for _ in range(2))
+        process, ships, shore = stack.enter_context(
+            live_relay(voyage, start_ms, "--jitter-ms", "1000", sockets=sockets, stderr=err)
         )
-        shore.bind(("127.0.0.1", PORT + 2))
+
+        # These are processes, since threads would make `exchange` late.
+        journal = subprocess.Popen("cat", stdin=process.stdout, stdout=out)
+        stack.callback(journal.wait)
+        stack.callback(journal.kill)
         server = multiprocessing.get_context("fork").Process(target=echo, args=(shore,))
         server.start()
         stack.callback(server.join)
         stack.callback(server.kill)
-
-        out, err = (stack.enter_context(tempfile.NamedTemporaryFile("r")) for _ in range(2))
-        flags = f"--listen 127.0.0.1:{PORT} --jitter-ms 1000 --live-from {start_ms}"
-        flags += f" --live-listen 127.0.0.1:{PORT + 1} --live-shore 127.0.0.1:{PORT + 2}"
-        relay = subprocess.Popen([PROGRAM, "--voyage", voyage, *flags.split()], stdout=out, stderr=err)
-        stack.callback(relay.wait)
-        stack.callback(relay.kill)
-        time.sleep(1)
 
         replies = exchange(ships, size, per_second)
         count = SECONDS * per_second
@@ -88,10 +67,9 @@ def promised_call(voyage, start_ms, sockets, size, per_second):
             assert [number for number, at, _ in replies if at == i] == list(range(i, count, sockets))
 
         printed = {"ship": [], "shore": []}
-        for line in pathlib.Path(out.name).read_text().splitlines()[1:]:
-            side, *words = line.split()
-            pairs = (word.split("=") for word in words if word != "SENT")
-            printed[side].append({name: int(value) for name, value in pairs})
+        for line in pathlib.Path(out.name).read_text().splitlines():
+            assert " SENT " in line
+            printed[line.split()[0]].append({name: int(value) for name, value in fields(line).items()})
         for side, packets in printed.items():
             assert scripted_arrivals(side, packets) == [each["arrives"] for each in packets]
 
@@ -102,11 +80,9 @@ def promised_call(voyage, start_ms, sockets, size, per_second):
             assert sum(ms <= 20 for ms in lateness) >= 0.99 * count
 
 
-with tempfile.TemporaryDirectory() as folder:
-    for kbps in (20_000, 1_000_000):
-        voyage = small_voyage(pathlib.Path(folder), kbps)
-        for size, per_second in ((16_000, 100), (1200, 2000), (65_507, 30)):
-            promised_call(voyage, 0, 1, size, per_second)
+for kbps in (20_000, 1_000_000):
+    for size, per_second in ((16_000, 100), (1200, 2000), (65_507, 30)):
+        promised_call(small_voyage(kbps), 0, 1, size, per_second)
 
 for sockets in (100, 500):
-    promised_call(PROJECT / "example" / "fjord", 420_000, sockets, 32, 1000)
+    promised_call(EXAMPLE, 420_000, sockets, 32, 1000)

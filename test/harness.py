@@ -33,6 +33,17 @@ def write_voyage(route=None, satellites=None, ship=None, terrain=None):
     return folder
 
 
+def small_voyage(kbps=20_000):
+    """For ten minutes, the ship lies still in open sea, under one satellite."""
+    times = "2027-06-14T08:00:00Z", "2027-06-14T08:10:00Z"
+    return write_voyage(
+        route=[f"{at},78,15,0" for at in times],
+        satellites=[f"{at},s,90,50,{kbps},40" for at in times],
+        ship=BARE_SHIP,
+        terrain="ncols 1\nnrows 1\nxllcorner 10\nyllcorner 73\ncellsize 10\n0\n",
+    )
+
+
 def command(voyage, *flags):
     return [PROGRAM, "--voyage", voyage, "--listen", f"{HOST}:{PORT}", *flags]
 
