@@ -1,6 +1,6 @@
 // Terrain heights, read from an Esri ASCII grid whose coordinates are degrees.
 import ./input { Invalid }
-import ./peaks { Peaks }
+import ./heights as peaks { Heights }
 import ./sphere { Point, Region }
 
 const max_height_m = 9000.0  // Nothing on the Earth is higher, so such a grid isn't in metres.
@@ -24,12 +24,7 @@ pub type Grid {
   pub readonly cell_height: F64,
   pub readonly columns: Size,
   pub readonly rows: Size,
-  pub readonly peak_m: F64,
-  heights: Peaks,  // as in the file, which begins with the northern row
-}
-
-pub fn Grid.height_m(self, column: Int, row: Int) -> F64 {
-  @heights.height_m(column, @rows - 1 - row)
+  pub readonly heights: Heights,
 }
 
 pub fn Grid.middle_of(self, column: Int, row: Int) -> Point {
@@ -80,7 +75,7 @@ pub fn Grid.bound_m(self, region: Region) -> F64 {
   (bottom, top) = (@rows_to(south), @rows_to(north))
   if top < 0.0 or bottom > F64(@rows) { return 0.0 }
 
-  rows = (@rows - 1 - cell_at(top, @rows), @rows - 1 - cell_at(bottom, @rows))
+  rows = (cell_at(bottom, @rows), cell_at(top, @rows))
   east = @degrees_to(west)
   var highest_m = 0.0
   for turn in turns {
@@ -151,6 +146,24 @@ fn parse_height(word: Str, no_data: F64?) -> F32 {
   if height > 0.0 { F32(height) } else { 0.0 }
 }
 
+fn parse_heights(body: Str, columns: Size, rows: Size, no_data: F64?) -> Heights {
+  var heights = List<F32>()
+  for word in body.words() { heights.push(parse_height(word, no_data)) }
+  if heights.size != columns * rows {
+    fail Invalid {
+      reason: "the header promises {columns * rows} heights, and there are {heights.size}",
+    }
+  }
+
+  // The file begins with the northern row, but rows are counted from the south.
+  for row in 0..rows / 2 {
+    (one, other) = (row * columns, (rows - 1 - row) * columns)
+    for column in 0..columns { heights.swap(one + column, other + column) }
+  }
+
+  Heights(columns, rows, heights)
+}
+
 // A grid whose cells are centred on a pole or the date line sticks out by part of a cell.
 fn Grid.fits_on_earth(self) -> Bool {
   Point { latitude: south, longitude: west } = @south_west
@@ -169,29 +182,8 @@ pub fn parse(text: Str) -> Grid fails Invalid {
     longitude: header.edge("x", cell_width),
   }
 
-  no_data: F64? = header.values.get("nodata_value")
-  var heights = List<F32>(), peak_m = 0.0
-  for word in body.words() {
-    height = parse_height(word, no_data)
-    heights.push(height)
-    peak_m = peak_m.max_ignoring_nan(F64(height))
-  }
-
-  if heights.size != columns * rows {
-    fail Invalid {
-      reason: "the header promises {columns * rows} heights, and there are {heights.size}",
-    }
-  }
-
-  grid = Grid {
-    south_west,
-    cell_width,
-    cell_height,
-    columns,
-    rows,
-    peak_m,
-    heights: Peaks(columns, rows, heights),
-  }
+  heights = parse_heights(body, columns, rows, header.values.get("nodata_value"))
+  grid = Grid { south_west, cell_width, cell_height, columns, rows, heights }
 
   if not grid.fits_on_earth() {
     fail Invalid { reason: "the corner and the cell size have to be in degrees" }

@@ -11,9 +11,9 @@ const three_by_two = """
 
 test "the file's first row is the northern one, and the sea is at sea level" {
   grid = parse(three_by_two.replace("\n", each("\n", "\r\n")))
-  expect [0, 1, 2].map(column => grid.height_m(column, 1)) == [10.0, 20.0, 30.5]
-  expect [0, 1, 2].map(column => grid.height_m(column, 0)) == [40.0, 0.0, 0.0]
-  expect grid.peak_m == 40.0
+  expect [0, 1, 2].map(column => grid.heights.cell_m(column, 1)) == [10.0, 20.0, 30.5]
+  expect [0, 1, 2].map(column => grid.heights.cell_m(column, 0)) == [40.0, 0.0, 0.0]
+  expect grid.heights.peak_m == 40.0
   expect grid.middle_of(2, 1) == Point { latitude: 78.75, longitude: 16.25 }
 }
 
@@ -21,11 +21,11 @@ test "a grid may give its first cell's middle, have oblong cells, and mark the s
   grid =
     parse("ncols 2\nnrows 1\nxllcenter 180\nyllcenter -77\ndx 2\ndy 1\nnodata_value nan\nnan 5")
   expect grid.middle_of(1, 0) == Point { latitude: -77.0, longitude: -178.0 }
-  expect grid.height_m(0, 0) == 0.0 and grid.height_m(1, 0) == 5.0
+  expect grid.heights.cell_m(0, 0) == 0.0 and grid.heights.cell_m(1, 0) == 5.0
 }
 
 test "a grid may begin with a byte-order mark" {
-  expect parse("\u{feff}{three_by_two}").peak_m == 40.0
+  expect parse("\u{feff}{three_by_two}").heights.peak_m == 40.0
 }
 
 test "a damaged grid, or one that isn't in degrees and metres, is refused" {

@@ -115,7 +115,7 @@ fn cover_of_cells(land: Grid, beam: Beam, start_m: F64, across: Axis, up: Axis) 
     exit = column_exit.min_ignoring_nan(row_exit)
     from_m = (start_m + progress * stride_m).max_ignoring_nan(hair_m)
     to_m = start_m + exit.min_ignoring_nan(end) * stride_m
-    height_m = land.height_m(column, row)
+    height_m = land.heights.cell_m(column, row)
     if height_m > beam.lower.lowest_m(from_m, to_m) {
       if height_m > beam.line.lowest_m(from_m, to_m) { return :hidden(land.middle_of(column, row)) }
       cover = :grazing
@@ -184,7 +184,8 @@ fn follow(land: Grid, beam: Beam, track: Track, before: Cover, from: Stop, to: S
 pub fn cover_from(land: Grid, eye: Point, eye_height_m: F64, direction: Direction) -> Cover {
   require direction.elevation >= 0
 
-  if land.cell_under(eye) is some((column, row)) and land.height_m(column, row) > eye_height_m {
+  if land.cell_under(eye) is some((column, row))
+      and land.heights.cell_m(column, row) > eye_height_m {
     return :hidden(land.middle_of(column, row))
   }
 
@@ -192,7 +193,7 @@ pub fn cover_from(land: Grid, eye: Point, eye_height_m: F64, direction: Directio
   track = eye.track_toward(angles.to_degrees(direction.azimuth))
   var cover = Cover.clear, from = Stop { strides: 0, point: eye }
   while cover is not :hidden(_) {
-    reach = (beam.floor_after(cover).reach_m(land.peak_m) / stride_m).ceil().to_int()
+    reach = (beam.floor_after(cover).reach_m(land.heights.peak_m) / stride_m).ceil().to_int()
       else panic("no land is over 9 km high")
     if from.strides >= reach { break }
 

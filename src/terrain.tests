@@ -193,7 +193,7 @@ fn sampled_skyline(land: Grid, eye: Point, azimuth: F64, reach_m: F64) -> F64 {
     previous = (column, row)
     if not (0 <= row < land.rows and 0 <= column < land.columns) { continue }
 
-    (top, angle) = (radius + land.height_m(column, row), metres / radius)
+    (top, angle) = (radius + land.heights.cell_m(column, row), metres / radius)
     elevation = (top * angle.cos() - (radius + 20.0)).atan2(top * angle.sin()).to_degrees()
     is_in_sight = angle <= dip or elevation > -dip.to_degrees()
     if top > radius and is_in_sight { skyline = skyline.max_ignoring_nan(elevation) }
@@ -341,7 +341,7 @@ test "skipping low land changes no answer, near a pole or the date line or anywh
     }
 
     cover = cover_from(land, eye, 20.0, direction)
-    if land.cell_under(eye) is some((column, row)) and land.height_m(column, row) > 20.0 {
+    if land.cell_under(eye) is some((column, row)) and land.heights.cell_m(column, row) > 20.0 {
       expect cover is :hidden(_)
     } else {
       expect cover == cover_without_skipping(land, eye, direction)

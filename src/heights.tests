@@ -6,7 +6,8 @@ test "a bound is as high as every cell in its rectangle, and no higher than thos
   var rng = random.new(seed)
   (columns, rows) = (1 + rng.below(70), 1 + rng.below(70))
   heights = List.filled_by(columns * rows, _ => F32(rng.below(100_000)))
-  peaks = Peaks(columns, rows, heights)
+  land = Heights(columns, rows, heights)
+  expect heights.all(height => F64(height) <= land.peak_m) and heights.has(F32(land.peak_m))
   for _ in 0..20 {
     (left, top) = (rng.below(columns), rng.below(rows))
     (right, bottom) = (left + rng.below(columns - left), top + rng.below(rows - top))
@@ -19,6 +20,6 @@ test "a bound is as high as every cell in its rectangle, and no higher than thos
       if away <= length { around = around.max_ignoring_nan(F64(height)) }
     }
 
-    expect inside <= peaks.bound_m((left, right), (top, bottom)) <= around
+    expect inside <= land.bound_m((left, right), (top, bottom)) <= around
   }
 }
