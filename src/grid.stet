@@ -1,92 +1,18 @@
-// Terrain heights, read from an Esri ASCII grid whose coordinates are degrees.
+// Reads the terrain from an Esri ASCII grid whose coordinates are degrees.
 import ./input { Invalid }
 import ./heights as peaks { Heights }
-import ./sphere { Point, Region }
+import ./layout { Layout }
+import ./sphere { Point }
 
 const max_height_m = 9000.0  // Nothing on the Earth is higher, so such a grid isn't in metres.
 const byte_order_mark = "\u{feff}"
-
-// In degrees, and about 0.1 mm. Rounding moves a ship that's on a cell's edge by less than this.
-const edge_width = 1e-9
-
-// Longitudes repeat, so a stretch of them may meet the grid a whole turn to either side.
-pub const turns = [0.0, -360.0, 360.0]
 
 const header_keys: List<Text> = [
   "ncols", "nrows", "xllcorner", "yllcorner", "xllcenter", "yllcenter", "cellsize", "dx", "dy",
   "nodata_value",
 ]
 
-// Columns are counted from the west, and rows from the south. A cell's size is in degrees.
-pub type Grid {
-  pub readonly south_west: Point,
-  pub readonly cell_width: F64,
-  pub readonly cell_height: F64,
-  pub readonly columns: Size,
-  pub readonly rows: Size,
-  pub readonly heights: Heights,
-}
-
-pub fn Grid.middle_of(self, column: Int, row: Int) -> Point {
-  longitude = @south_west.longitude + (F64(column) + 0.5) * @cell_width
-  Point {
-    latitude: @south_west.latitude + (F64(row) + 0.5) * @cell_height,
-    longitude: sphere.within_half_turn(longitude),
-  }
-}
-
-// Returns so many degrees as a number of cells, which is whole if they end on an edge.
-fn in_cells(degrees: F64, cell_size: F64) -> F64 {
-  cells = degrees / cell_size
-  edge = (cells + 0.5).floor()
-  if (cells - edge).abs() * cell_size <= edge_width { edge } else { cells }
-}
-
-pub fn Grid.rows_to(self, latitude: F64) -> F64 {
-  in_cells(latitude - @south_west.latitude, @cell_height)
-}
-
-pub fn Grid.columns_in(self, degrees: F64) -> F64 { in_cells(degrees, @cell_width) }
-
-// Returns degrees east of the western edge. Longitudes repeat, so that may be a whole turn away.
-pub fn Grid.degrees_to(self, longitude: F64) -> F64 {
-  sphere.within_turn(longitude - @south_west.longitude + edge_width) - edge_width
-}
-
-// Whether any of the grid lies between two places, which are so many degrees east of its corner.
-pub fn Grid.meets(self, one: F64, other: F64) -> Bool {
-  east_edge = F64(@columns) * @cell_width + edge_width
-  (one >= -edge_width or other >= -edge_width) and (one <= east_edge or other <= east_edge)
-}
-
-// An edge belongs to the cell east or north of it, and the grid's own to the cell that's there.
-pub fn cell_at(position: F64, cells: Size) -> Int { position.floor().to_int_clamped(0, cells - 1) }
-
-// Returns the column and the row, or none if the point is off the grid.
-pub fn Grid.cell_under(self, point: Point) -> (Int, Int)? {
-  (across, up) = (@columns_in(@degrees_to(point.longitude)), @rows_to(point.latitude))
-  if not (across <= F64(@columns) and 0.0 <= up <= F64(@rows)) { return none }
-  (cell_at(across, @columns), cell_at(up, @rows))
-}
-
-// No land in the region is higher than this.
-pub fn Grid.bound_m(self, region: Region) -> F64 {
-  Region { south, north, west, width } = region
-  (bottom, top) = (@rows_to(south), @rows_to(north))
-  if top < 0.0 or bottom > F64(@rows) { return 0.0 }
-
-  rows = (cell_at(bottom, @rows), cell_at(top, @rows))
-  east = @degrees_to(west)
-  var highest_m = 0.0
-  for turn in turns {
-    if not @meets(east + turn, east + turn + width) { continue }
-    (left, right) = (@columns_in(east + turn), @columns_in(east + turn + width))
-    columns = (cell_at(left, @columns), cell_at(right, @columns))
-    highest_m = highest_m.max_ignoring_nan(@heights.bound_m(columns, rows))
-  }
-
-  highest_m
-}
+pub data Grid { layout: Layout, heights: Heights }
 
 type Header { values: Map<Text, F64> = Map() }
 
@@ -164,15 +90,6 @@ fn parse_heights(body: Str, columns: Size, rows: Size, no_data: F64?) -> Heights
   Heights(columns, rows, heights)
 }
 
-// A grid whose cells are centred on a pole or the date line sticks out by part of a cell.
-fn Grid.fits_on_earth(self) -> Bool {
-  Point { latitude: south, longitude: west } = @south_west
-  west.abs() <= 360.0
-    and F64(@columns - 2) * @cell_width <= 360.0
-    and south + @cell_height >= -90.0
-    and south + F64(@rows - 1) * @cell_height <= 90.0
-}
-
 pub fn parse(text: Str) -> Grid fails Invalid {
   (header, body) = split_header(text.trim_prefix(byte_order_mark))
   (columns, rows) = (header.count("ncols"), header.count("nrows"))
@@ -183,11 +100,10 @@ pub fn parse(text: Str) -> Grid fails Invalid {
   }
 
   heights = parse_heights(body, columns, rows, header.values.get("nodata_value"))
-  grid = Grid { south_west, cell_width, cell_height, columns, rows, heights }
-
-  if not grid.fits_on_earth() {
+  layout = Layout { south_west, cell_width, cell_height, columns, rows }
+  if not layout.fits_on_earth() {
     fail Invalid { reason: "the corner and the cell size have to be in degrees" }
   }
 
-  grid
+  Grid { layout, heights }
 }

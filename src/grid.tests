@@ -14,13 +14,13 @@ test "the file's first row is the northern one, and the sea is at sea level" {
   expect [0, 1, 2].map(column => grid.heights.cell_m(column, 1)) == [10.0, 20.0, 30.5]
   expect [0, 1, 2].map(column => grid.heights.cell_m(column, 0)) == [40.0, 0.0, 0.0]
   expect grid.heights.peak_m == 40.0
-  expect grid.middle_of(2, 1) == Point { latitude: 78.75, longitude: 16.25 }
+  expect grid.layout.middle_of(2, 1) == Point { latitude: 78.75, longitude: 16.25 }
 }
 
 test "a grid may give its first cell's middle, have oblong cells, and mark the sea with nan" {
   grid =
     parse("ncols 2\nnrows 1\nxllcenter 180\nyllcenter -77\ndx 2\ndy 1\nnodata_value nan\nnan 5")
-  expect grid.middle_of(1, 0) == Point { latitude: -77.0, longitude: -178.0 }
+  expect grid.layout.middle_of(1, 0) == Point { latitude: -77.0, longitude: -178.0 }
   expect grid.heights.cell_m(0, 0) == 0.0 and grid.heights.cell_m(1, 0) == 5.0
 }
 

@@ -3,14 +3,12 @@
 // skips a stretch where all the land nearby is too low to matter.
 import ./angles { Direction }
 import ./grid { Grid }
-import ./sphere { Point, Track, earth_radius_m }
+import ./layout { Span, nearest_cell_m }
+import ./sphere { Point, Region, Track, earth_radius_m }
 
 // A great circle curves across the grid, so it's followed in straight strides. At 80° north, a
 // stride of this length strays from it by 3 cm.
 const stride_m = 500.0
-
-// A ship on an edge is just inside its own cell, so any other is at least this far away.
-const hair_m = 1e-6
 
 pub type Cover = clear | grazing | hidden(by: Point)
 
@@ -59,37 +57,6 @@ fn Floor.reach_m(self, height_m: F64) -> F64 {
   @ray.reach_m(height_m).min_ignoring_nan(@horizon_m + (2.0 * earth_radius_m * height_m).sqrt())
 }
 
-// A stride as seen along the grid's columns or its rows, measured in cells. It's at `start` when
-// its progress is 0, and `change` further on when its progress is 1.
-type Axis { start: F64, change: F64, cells: Size }
-
-fn Axis.new(start: F64, end: F64, cells: Size) -> Axis {
-  Axis { start, change: end - start, cells }
-}
-
-// Returns the progress at which the stride enters the grid, and at which it leaves.
-fn Axis.overlap(self) -> (F64, F64) {
-  if @change == 0.0 {
-    return if 0.0 <= @start <= F64(@cells) { (0.0, 1.0) } else { (1.0, 0.0) }
-  }
-
-  (low, high) = (-@start / @change, (F64(@cells) - @start) / @change)
-  if @change > 0.0 { (low, high) } else { (high, low) }
-}
-
-// On the grid's edge, rounding may put the stride just outside it.
-fn Axis.cell_at(self, progress: F64) -> Int { grid.cell_at(@start + @change * progress, @cells) }
-
-// Returns the progress at which the stride leaves a cell.
-fn Axis.exit_from(self, cell: Int) -> F64 {
-  if @change == 0.0 { return F64.infinity() }
-  (F64(if @change > 0.0 { cell + 1 } else { cell }) - @start) / @change
-}
-
-fn Axis.next_cell(self, cell: Int) -> Int {
-  if @change > 0.0 { cell + 1 } else { cell - 1 }
-}
-
 // Land that rises above `line` hides the satellite, and land that rises above `lower` is grazed.
 type Beam { line: Floor, lower: Floor }
 
@@ -105,19 +72,22 @@ fn Beam.floor_after(self, cover: Cover) -> Floor {
   if cover is :clear { @lower } else { @line }
 }
 
-fn cover_of_cells(land: Grid, beam: Beam, start_m: F64, across: Axis, up: Axis) -> Cover {
+fn cover_of_cells(land: Grid, beam: Beam, start_m: F64, across: Span, up: Span) -> Cover {
   ((across_in, across_out), (up_in, up_out)) = (across.overlap(), up.overlap())
   var progress = across_in.max_ignoring_nan(up_in).max_ignoring_nan(0.0)
   end = across_out.min_ignoring_nan(up_out).min_ignoring_nan(1.0)
   var column = across.cell_at(progress), row = up.cell_at(progress), cover = Cover.clear
-  while progress < end and 0 <= column < land.columns and 0 <= row < land.rows {
+  while progress < end and across.is_on_grid(column) and up.is_on_grid(row) {
     (column_exit, row_exit) = (across.exit_from(column), up.exit_from(row))
     exit = column_exit.min_ignoring_nan(row_exit)
-    from_m = (start_m + progress * stride_m).max_ignoring_nan(hair_m)
+    from_m = (start_m + progress * stride_m).max_ignoring_nan(nearest_cell_m)
     to_m = start_m + exit.min_ignoring_nan(end) * stride_m
     height_m = land.heights.cell_m(column, row)
     if height_m > beam.lower.lowest_m(from_m, to_m) {
-      if height_m > beam.line.lowest_m(from_m, to_m) { return :hidden(land.middle_of(column, row)) }
+      if height_m > beam.line.lowest_m(from_m, to_m) {
+        return :hidden(land.layout.middle_of(column, row))
+      }
+
       cover = :grazing
     }
 
@@ -140,17 +110,11 @@ fn Stop.new(track: Track, strides: Int) -> Stop {
 fn Stop.distance_m(self) -> F64 { F64(@strides) * stride_m }
 
 fn cover_of_stride(land: Grid, beam: Beam, from: Stop, to: Stop) -> Cover {
-  up = Axis(land.rows_to(from.point.latitude), land.rows_to(to.point.latitude), land.rows)
-  east = land.degrees_to(from.point.longitude)
+  up = land.layout.row_span(from.point.latitude, to.point.latitude) else return :clear
   change = sphere.within_half_turn(to.point.longitude - from.point.longitude)
   var cover = Cover.clear
-  for turn in grid.turns {
-    (start, end) = (east + turn, east + turn + change)
-    if not land.meets(start, end) { continue }
-    across = Axis(land.columns_in(start), land.columns_in(end), land.columns)
-
-    // Where a grid goes right round the Earth, its eastern edge belongs to its first column.
-    if turn > 0.0 and across.start == F64(land.columns) and across.change == 0.0 { continue }
+  for span in land.layout.column_spans(from.point.longitude, change) {
+    across = span else continue
     match cover_of_cells(land, beam, from.distance_m(), across, up) {
       :hidden(by) => return :hidden(by)
       :grazing => cover = :grazing
@@ -161,6 +125,18 @@ fn cover_of_stride(land: Grid, beam: Beam, from: Stop, to: Stop) -> Cover {
   cover
 }
 
+// No land in the region is higher than this.
+fn bound_m(land: Grid, region: Region) -> F64 {
+  up = land.layout.row_span(region.south, region.north) else return 0.0
+  var highest_m = 0.0
+  for span in land.layout.column_spans(region.west, region.width) {
+    across = span else continue
+    highest_m = highest_m.max_ignoring_nan(land.heights.bound_m(across.end_cells(), up.end_cells()))
+  }
+
+  highest_m
+}
+
 // Follows the line on from a stop that it has reached with `before`, which isn't hidden.
 fn follow(land: Grid, beam: Beam, track: Track, before: Cover, from: Stop, to: Stop) -> Cover {
   if to.strides - from.strides == 1 {
@@ -169,7 +145,7 @@ fn follow(land: Grid, beam: Beam, track: Track, before: Cover, from: Stop, to: S
   }
 
   length = (to.distance_m() - from.distance_m()) / earth_radius_m
-  highest_m = land.bound_m(sphere.region_between(from.point, to.point, length))
+  highest_m = bound_m(land, sphere.region_between(from.point, to.point, length))
   if highest_m <= beam.floor_after(before).lowest_m(from.distance_m(), to.distance_m()) {
     return before
   }
@@ -184,9 +160,9 @@ fn follow(land: Grid, beam: Beam, track: Track, before: Cover, from: Stop, to: S
 pub fn cover_from(land: Grid, eye: Point, eye_height_m: F64, direction: Direction) -> Cover {
   require direction.elevation >= 0
 
-  if land.cell_under(eye) is some((column, row))
+  if land.layout.cell_under(eye) is some((column, row))
       and land.heights.cell_m(column, row) > eye_height_m {
-    return :hidden(land.middle_of(column, row))
+    return :hidden(land.layout.middle_of(column, row))
   }
 
   beam = Beam(eye_height_m, direction.elevation)

@@ -1,4 +1,5 @@
 import random
+import ./layout { Layout }
 
 // A cell is `cell` degrees from south to north, and `stretch` times that from west to east.
 fn grid_of(
@@ -126,6 +127,13 @@ test "a ship on an edge sees what it would just inside the cell that owns the ed
   }
 }
 
+// The western cell's top is 10 cm above the antenna.
+test "even a low cliff across the ship's edge hides all of its side, but not the sky overhead" {
+  cliff = grid.parse("ncols 2\nnrows 1\nxllcorner 0\nyllcorner 0\ncellsize 0.1\n20.1 0")
+  expect look(cliff, 0.05, 0.1, 270.0, 89.99) is :hidden(_)
+  expect look(cliff, 0.05, 0.1, 270.0, 90.0) == :grazing
+}
+
 // On the equator, a line due east or west keeps to its edge too.
 test "from a corner, a line is hidden by just the ship's cell and the one that it enters" (
   seed: u32,
@@ -165,12 +173,12 @@ test "the seam of a grid of the whole Earth belongs to the cell east of it" {
 // The reference uses the navigator's formulas and an exact sphere, and none of the code's geometry.
 const radius = 6_371_000.0
 
-fn cell_along(land: Grid, eye: Point, azimuth: F64, metres: F64) -> (Int, Int) {
+fn cell_along(cells: Layout, eye: Point, azimuth: F64, metres: F64) -> (Int, Int) {
   (latitude, course, angle) = (eye.latitude.to_radians(), azimuth.to_radians(), metres / radius)
   sine = latitude.sin() * angle.cos() + latitude.cos() * angle.sin() * course.cos()
   east = (course.sin() * angle.sin() * latitude.cos()).atan2(angle.cos() - latitude.sin() * sine)
-  row = (sine.asin().to_degrees() - land.south_west.latitude) / land.cell_height
-  column = (eye.longitude + east.to_degrees() - land.south_west.longitude) / land.cell_width
+  row = (sine.asin().to_degrees() - cells.south_west.latitude) / cells.cell_height
+  column = (eye.longitude + east.to_degrees() - cells.south_west.longitude) / cells.cell_width
   (column.floor().to_int_clamped(), row.floor().to_int_clamped())
 }
 
@@ -178,9 +186,12 @@ fn cell_along(land: Grid, eye: Point, azimuth: F64, metres: F64) -> (Int, Int) {
 // the sea, and land that's behind the sea's horizon.
 fn sampled_skyline(land: Grid, eye: Point, azimuth: F64, reach_m: F64) -> F64 {
   dip = (radius / (radius + 20.0)).acos()
-  var skyline = -90.0, metres = 0.0, step = 1.0, previous = cell_along(land, eye, azimuth, 0.0)
+  var skyline = -90.0
+  var metres = 0.0
+  var step = 1.0
+  var previous = cell_along(land.layout, eye, azimuth, 0.0)
   while metres < reach_m {
-    (column, row) = cell_along(land, eye, azimuth, metres + step)
+    (column, row) = cell_along(land.layout, eye, azimuth, metres + step)
 
     // A diagonal step has jumped over the corner of a cell, so it's taken again in smaller ones.
     if column != previous.0 and row != previous.1 and step > 1e-6 {
@@ -191,7 +202,7 @@ fn sampled_skyline(land: Grid, eye: Point, azimuth: F64, reach_m: F64) -> F64 {
     metres += step
     step = 1.0
     previous = (column, row)
-    if not (0 <= row < land.rows and 0 <= column < land.columns) { continue }
+    if not (0 <= row < land.layout.rows and 0 <= column < land.layout.columns) { continue }
 
     (top, angle) = (radius + land.heights.cell_m(column, row), metres / radius)
     elevation = (top * angle.cos() - (radius + 20.0)).atan2(top * angle.sin()).to_degrees()
@@ -341,7 +352,8 @@ test "skipping low land changes no answer, near a pole or the date line or anywh
     }
 
     cover = cover_from(land, eye, 20.0, direction)
-    if land.cell_under(eye) is some((column, row)) and land.heights.cell_m(column, row) > 20.0 {
+    if land.layout.cell_under(eye) is some((column, row))
+        and land.heights.cell_m(column, row) > 20.0 {
       expect cover is :hidden(_)
     } else {
       expect cover == cover_without_skipping(land, eye, direction)

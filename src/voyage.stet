@@ -16,7 +16,7 @@ pub data OffGrid { seconds: Size, first: Second }
 pub fn Voyage.off_grid(self) -> OffGrid? {
   is_off = parallel.filled_by(
     @route.seconds,
-    second => @terrain.cell_under(@route.fix_at(second).position) is none,
+    second => @terrain.layout.cell_under(@route.fix_at(second).position) is none,
   )
   OffGrid { seconds: is_off.count(each => each), first: try is_off.find(true) }
 }
