@@ -10,6 +10,12 @@ import ./sphere { Point, Region, Track, earth_radius_m }
 // stride of this length strays from it by 3 cm.
 const stride_m = 500.0
 
+// A line is followed in stretches, each of which ends some times further out than it begins. Land
+// that's near is the likeliest to hide the line, so they grow slowly at first.
+const near_strides = 16
+const near_growth = 2
+const far_growth = 16
+
 pub type Cover = clear | grazing | hidden(by: Point)
 
 type Ray { start_m: F64, slope: F64 }
@@ -157,6 +163,11 @@ fn follow(land: Grid, beam: Beam, track: Track, before: Cover, from: Stop, to: S
   if halfway is :hidden(_) { halfway } else { follow(land, beam, track, halfway, middle, to) }
 }
 
+// Returns the stride at which a stretch ends.
+fn stretch_end(start: Int) -> Int {
+  max(start * if start < near_strides { near_growth } else { far_growth }, 1)
+}
+
 pub fn cover_from(land: Grid, eye: Point, eye_height_m: F64, direction: Direction) -> Cover {
   require direction.elevation >= 0
 
@@ -173,9 +184,7 @@ pub fn cover_from(land: Grid, eye: Point, eye_height_m: F64, direction: Directio
       else panic("no land is over 9 km high")
     if from.strides >= reach { break }
 
-    // Land that's near is the likeliest to hide the line, so the stretches begin short.
-    growth = if from.strides < 16 { 2 } else { 16 }
-    to = Stop(track, min(max(growth * from.strides, 1), reach))
+    to = Stop(track, min(stretch_end(from.strides), reach))
     cover = follow(land, beam, track, cover, from, to)
     from = to
   }
