@@ -1,6 +1,6 @@
-// Returns the extra delays of 64,000 packets that start `gap_us` apart. Each is from 0 to 7.
-fn extras(sender: Side, gap_us: Int) -> List<Int> {
-  List.filled_by(64_000, i => extra_ms(7, sender, i * gap_us))
+// Returns the drawn delays of 64,000 packets that start `gap_us` apart. Each is from 0 to 7.
+fn draws(sender: Side, gap_us: Int) -> List<Int> {
+  List.filled_by(64_000, i => draw_ms(7, sender, i * gap_us))
 }
 
 // Whether each of the 64 pairs of values comes up about 1,000 times, give or take five deviations.
@@ -12,7 +12,7 @@ fn are_unrelated(these: [Int], those: [Int]) -> Bool {
 
 test "an extra delay says nothing about the next few, in either direction, at any pace" {
   gap_us = each(1, 1000, 20_000, 65_536, 100_000_000)
-  (ship, shore) = (extras(:ship, gap_us), extras(:shore, gap_us))
+  (ship, shore) = (draws(:ship, gap_us), draws(:shore, gap_us))
   expect are_unrelated(ship, shore)
   for lag in 1..=4 {
     for (these, those) in [(ship, ship), (shore, shore), (ship, shore), (shore, ship)] {
@@ -23,6 +23,6 @@ test "an extra delay says nothing about the next few, in either direction, at an
 
 test "every extra delay up to the most comes up" {
   most = each(0, 1, 30, 1000)
-  drawn = Set.of(List.filled_by(20_000, i => extra_ms(most, :ship, i * 20_000)))
+  drawn = Set.of(List.filled_by(20_000, i => draw_ms(most, :ship, i * 20_000)))
   expect drawn.keys().sorted() == List.filled_by(most + 1, ms => ms)
 }

@@ -40,8 +40,9 @@ spec fn is_time_to_send(us: Int, size: Int, service: Service) -> Bool {
   (us - 1) * service.kbps < (size + 28) * 8000 <= us * service.kbps
 }
 
-// Whether the link's next packet arrives when it's due, or else as late as sight lasts, but no
-// earlier than with no extra delay. It's only lost if sight doesn't last until then.
+// Whether the link's next packet arrives when it's due, once its `drawn` delay has been spread, or
+// else as late as sight lasts, but no earlier than with no extra delay. It's only lost if sight
+// doesn't last until then.
 spec fn Link.is_on_time(
   self,
   fate: Fate,
@@ -78,11 +79,12 @@ fn first_break(forecast: Forecast, from_ms: Size, to_ms: Size) -> Loss? {
   none
 }
 
-// Jitter is cut short where sight ends, since losing the packet could break a promised call. It's
-// a second at most, so sight can then only end with the second that `from_ms` is in.
-fn delay_within_sight(forecast: Forecast, from_ms: Ms, extra_ms: JitterMs) -> Int {
-  if first_break(forecast, from_ms, from_ms + extra_ms) is none { return from_ms + extra_ms }
-  from_ms / 1000 * 1000 + 999
+// Returns when a packet arrives that's `extra_ms` later than `steady`. That delay is cut short
+// where sight ends, since losing the packet could break a promised call. It's a second at most, so
+// sight can then only end with the second that `steady` is in.
+fn arrival_within_sight(forecast: Forecast, steady: Ms, extra_ms: JitterMs) -> Int {
+  if first_break(forecast, steady, steady + extra_ms) is none { return steady + extra_ms }
+  steady / 1000 * 1000 + 999
 }
 
 pub fn Link.carry(
@@ -121,8 +123,9 @@ pub fn Link.carry(
   claim if not is_transmitted { result is :lost(_) and self == old self }
 
   // It takes just as long as its bits need, whatever the jitter. Then it arrives after the
-  // satellite's delay and its own extra one, or with the packet ahead if that's later.
-  spec drawn = jitter.extra_ms(forecast.jitter_ms, sender, turn_us)
+  // satellite's delay and its own extra one, or with the packet ahead if that's later. The extra
+  // delay is the drawn one, lengthened to spread out a bunch, and cut short where sight ends.
+  spec drawn = jitter.draw_ms(forecast.jitter_ms, sender, turn_us)
   claim if is_transmitted {
     forecast.services[turn_us / 1_000_000] is some(service)
       and is_time_to_send(@busy_until_us - turn_us, size, service)
@@ -155,9 +158,9 @@ pub fn Link.carry(
   steady = @busy_until_us.ceil_div(1000) + service.delay_ms
   if first_break(forecast, sent, max(steady, @last_arrival)) is some(loss) { return :lost(loss) }
 
-  drawn_ms = jitter.extra_ms(forecast.jitter_ms, sender, start_us)
+  drawn_ms = jitter.draw_ms(forecast.jitter_ms, sender, start_us)
   extra_ms = @bunch.spread(forecast.jitter_ms, drawn_ms, steady, @last_arrival)
-  arrival = max(delay_within_sight(forecast, steady, extra_ms), @last_arrival)
+  arrival = max(arrival_within_sight(forecast, steady, extra_ms), @last_arrival)
   @bunch = @bunch.after(steady, arrival - @last_arrival, size)
   @last_arrival = arrival
   :arrives(arrival)

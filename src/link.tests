@@ -156,7 +156,7 @@ test "voice keeps the delays that are drawn for it, and a heavy stream still wob
   sent = List.filled_by(4000, i => 20 * i)
   var ahead = 0
   for i, at in arrivals(forecast, :ship, sent, 612) {
-    expect at == max(sent[i] + 41 + jitter.extra_ms(jitter_ms, :ship, sent[i] * 1000), ahead)
+    expect at == max(sent[i] + 41 + jitter.draw_ms(jitter_ms, :ship, sent[i] * 1000), ahead)
     ahead = at
   }
 
