@@ -14,13 +14,7 @@ pub type Cause = no_satellite | terrain | ship(part: Text)
 // would serve for any longer. `fix` is where it begins, and `headings` are whole degrees, in order.
 pub data Outage { from: Second, until: Second, fix: Fix, cause: Cause, headings: List<Bearing> }
 
-// Each of the outage's headings gives sight of a satellite at every second of it.
-pub spec fn Outage.has_good_headings(self, planned: Voyage) -> Bool {
-  every second in @from..@until {
-    every heading in @headings { view.at(planned, second).is_open(planned.ship, heading) }
-  }
-}
-
+// Whether the heading gives sight of a satellite, past the land and the ship, at every second.
 pub spec fn clears(planned: Voyage, heading: Bearing, from: Second, until: Second) -> Bool {
   every second in from..until { view.at(planned, second).is_open(planned.ship, heading) }
 }
@@ -119,7 +113,33 @@ fn all_clearing(seen: View, vessel: Ship) -> List<Bearing> {
   clearing(every_heading, seen, vessel)
 }
 
-fn are_alike(seen: View, earlier: View) -> Bool {
+// Returns the headings that an outage has left if it goes on for a second with this view. Returns
+// none if it has to end instead, because its headings all stop serving or a turn begins to help.
+fn headings_left(headings: [Bearing], seen: View, vessel: Ship) -> List<Bearing>? {
+  claim if result is some(left) {
+    every heading: Bearing {
+      left.has(heading) == (headings.has(heading) and seen.is_open(vessel, heading))
+    }
+  }
+
+  claim if result is some(left) { left.is_empty() == headings.is_empty() }
+  claim (result is none)
+    == if headings.is_empty() {
+      can_be_cleared(seen, vessel)
+    } else {
+      every heading in headings { not seen.is_open(vessel, heading) }
+    }
+
+  if headings.is_empty() {
+    return if all_clearing(seen, vessel).is_empty() { [] } else { none }
+  }
+
+  left = clearing(headings, seen, vessel)
+  if left.is_empty() { none } else { left }
+}
+
+// If the same satellites are in the same places, behind the same land, the same headings serve.
+fn have_same_sights(seen: View, earlier: View) -> Bool {
   claim every vessel: Ship {
     every heading: Bearing {
       if result {
@@ -135,7 +155,6 @@ fn outage_from(forecast: Forecast, from: Second) -> Outage {
   require from < forecast.services.size and forecast.services[from] is none
   claim result.from == from and from < result.until <= forecast.services.size
   claim every second in from..result.until { forecast.services[second] is none }
-  claim result.has_good_headings(forecast.voyage)
   claim result.has_every_heading(forecast.voyage)
   claim result.has_right_cause(forecast.voyage)
   claim result.ends_for_a_reason(forecast.voyage)
@@ -159,13 +178,8 @@ fn outage_from(forecast: Forecast, from: Second) -> Outage {
     if cause_of(seen, planned.ship) != cause { break }
 
     // Trying every heading is slow, and satellites that stand still give the same answer.
-    has_changed = not are_alike(seen, latest)
-    if has_changed and headings.is_empty() {
-      if not all_clearing(seen, planned.ship).is_empty() { break }
-    } else if has_changed {
-      still_clearing = clearing(headings, seen, planned.ship)
-      if still_clearing.is_empty() { break }
-      headings = still_clearing
+    if not have_same_sights(seen, latest) {
+      headings = headings_left(headings, seen, planned.ship) else break
     }
 
     latest = seen
@@ -192,7 +206,13 @@ pub fn list(forecast: Forecast) -> List<Outage> {
   claim result.sum(outage => outage.until - outage.from)
     == forecast.services.count(service => service is none)
 
-  claim every outage in result { outage.has_good_headings(forecast.voyage) }
+  // A suggested heading always clears the ship's own obstructions, at that place and time.
+  claim every outage in result {
+    if outage.suggestion() is some(heading) {
+      clears(forecast.voyage, heading, outage.from, outage.until)
+    }
+  }
+
   claim every outage in result { outage.has_every_heading(forecast.voyage) }
   claim every outage in result { outage.has_right_cause(forecast.voyage) }
   claim every outage in result { outage.ends_for_a_reason(forecast.voyage) }
