@@ -1,6 +1,6 @@
 // Reads the terrain from an Esri ASCII grid whose coordinates are degrees.
 import ./input { Invalid }
-import ./heights as peaks { Heights }
+import ./heights { Heights }
 import ./layout { Layout }
 import ./sphere { Point }
 

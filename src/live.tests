@@ -171,7 +171,7 @@ test "each reply reaches just its own socket, while that's among the latest 500,
   sky = samples.fixed_sky(["east,90,20,{[80, 20_000, 20_000][rng.below(3)]},100"])
 
   // More jitter would land hundreds in the last millisecond of sight. The simulated clock moves on
-  // by itself during so much work, so main.tests tries that, without timing each datagram.
+  // by itself during so much work, so a scene tries that, without timing each datagram.
   forecast = Forecast(samples.fjord(sky), [0, 30][rng.below(2)])
   sockets = [2, 500, 501, 560, 1000][rng.below(5)]
 
