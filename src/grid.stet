@@ -1,6 +1,6 @@
 // Reads the terrain from an Esri ASCII grid whose coordinates are degrees.
-import ./input { Invalid }
 import ./heights { Heights }
+import ./input { Invalid }
 import ./layout { Layout }
 import ./sphere { Point }
 
