@@ -13,6 +13,9 @@ const edge_width_degrees = 1e-9
 // edge's whole width, a steep line would pass over a low cliff that now hides it.
 pub const nearest_cell_m = 1e-6
 
+// Longitudes repeat, so a way may meet the grid where it is, or a whole turn to either side.
+const turns = [0.0, -360.0, 360.0]
+
 // Columns are counted from the west, and rows from the south. A cell's size is in degrees.
 pub data Layout { south_west: Point, cell_width: F64, cell_height: F64, columns: Size, rows: Size }
 
@@ -40,9 +43,9 @@ fn in_cells(degrees: F64, cell_size: F64) -> F64 {
   if (cells - edge).abs() * cell_size <= edge_width_degrees { edge } else { cells }
 }
 
-// Returns the cell that owns a position. One on the grid's outer edge, or beyond it, gets the
-// nearest.
-fn owner_of(position: F64, cells: Size) -> Int { position.floor().to_int_clamped(0, cells - 1) }
+// Returns the cell that owns a position, by rounding down. One on the grid's outer edge, or beyond
+// it, gets the nearest.
+fn owner_of(position: F64, cells: Size) -> Int { position.to_int_clamped(0, cells - 1) }
 
 fn Layout.rows_to(self, latitude: F64) -> F64 {
   in_cells(latitude - @south_west.latitude, @cell_height)
@@ -75,27 +78,19 @@ pub fn Layout.row_span(self, from: F64, to: F64) -> Span? {
   Span { start, end, cells: @rows }
 }
 
-// Longitudes repeat, so a way that goes `change` degrees east from one may meet the grid where it
-// is, or a whole turn to either side. Returns a span for each of those that it does meet.
-pub fn Layout.column_spans(self, longitude: F64, change: F64) -> [Span?; 3] {
-  east = @degrees_to(longitude)
-  [
-    @column_span(east, 0.0, change),
-    @column_span(east, -360.0, change),
-    @column_span(east, 360.0, change),
-  ]
-}
+// Visits a span for each time that a way meets the grid, as it goes `change` degrees east.
+pub fn Layout.each_column_span(self, longitude: F64, change: F64, visit: fn(Span)) {
+  (east, width) = (@degrees_to(longitude), F64(@columns) * @cell_width)
+  for turn in turns {
+    (from, to) = (east + turn, east + turn + change)
+    if misses(from, to, -edge_width_degrees, width + edge_width_degrees) { continue }
+    (start, end) = (in_cells(from, @cell_width), in_cells(to, @cell_width))
 
-fn Layout.column_span(self, east: F64, turn: F64, change: F64) -> Span? {
-  (from, to) = (east + turn, east + turn + change)
-  width = F64(@columns) * @cell_width
-  if misses(from, to, -edge_width_degrees, width + edge_width_degrees) { return none }
-  (start, end) = (in_cells(from, @cell_width), in_cells(to, @cell_width))
-
-  // A grid that goes right round the Earth has a column east of its eastern edge. That owns a way
-  // along the edge, and has met it a turn earlier.
-  if turn > 0.0 and start == F64(@columns) and end == start { return none }
-  Span { start, end, cells: @columns }
+    // A grid that goes right round the Earth has a column east of its eastern edge. That owns a way
+    // along the edge, and has met it a turn earlier.
+    if turn > 0.0 and start == F64(@columns) and end == start { continue }
+    visit(Span { start, end, cells: @columns })
+  }
 }
 
 fn Span.change(self) -> F64 { @end - @start }

@@ -119,14 +119,11 @@ fn cover_of_stride(land: Grid, beam: Beam, from: Stop, to: Stop) -> Cover {
   up = land.layout.row_span(from.point.latitude, to.point.latitude) else return :clear
   change = sphere.within_half_turn(to.point.longitude - from.point.longitude)
   var cover = Cover.clear
-  for span in land.layout.column_spans(from.point.longitude, change) {
-    across = span else continue
-    match cover_of_cells(land, beam, from.distance_m(), across, up) {
-      :hidden(by) => return :hidden(by)
-      :grazing => cover = :grazing
-      :clear => {}
-    }
-  }
+  land.layout.each_column_span(from.point.longitude, change, across => {
+    if cover is :hidden(_) { return }
+    found = cover_of_cells(land, beam, from.distance_m(), across, up)
+    if found is not :clear { cover = found }
+  })
 
   cover
 }
@@ -135,10 +132,9 @@ fn cover_of_stride(land: Grid, beam: Beam, from: Stop, to: Stop) -> Cover {
 fn bound_m(land: Grid, region: Region) -> F64 {
   up = land.layout.row_span(region.south, region.north) else return 0.0
   var highest_m = 0.0
-  for span in land.layout.column_spans(region.west, region.width) {
-    across = span else continue
+  land.layout.each_column_span(region.west, region.width, across => {
     highest_m = highest_m.max_ignoring_nan(land.heights.bound_m(across.end_cells(), up.end_cells()))
-  }
+  })
 
   highest_m
 }
